@@ -1,0 +1,65 @@
+// The chain of steps that set the finish time.
+import ./build { Build, StepId, Time }
+
+// One step's part of the chain: it queued from `ready` to `start`, and ran from then to `until`.
+// That's when the step ended, unless bad data has the next step starting sooner.
+pub data Link { step: StepId, ready: Time, start: Time, until: Time } where ready <= start <= until
+
+pub fn Link.queued(self) -> Int { @start - @ready }
+pub fn Link.running(self) -> Int { @until - @start }
+
+// The link has its step's own times.
+spec fn is_faithful(build: Build, link: Link) -> Bool {
+  link.step < build.steps.size
+    and link.ready == build.ready(link.step)
+    and link.start == build.steps[link.step].start
+    and link.until <= build.steps[link.step].end
+}
+
+// `earlier` is the prerequisite that `later` waited for, with no gap or overlap between the links.
+spec fn leads_to(build: Build, earlier: Link, later: Link) -> Bool {
+  later.step < build.steps.size
+    and build.blocker(later.step) == earlier.step
+    and earlier.until == later.ready
+}
+
+// Traces backward from the finish, and returns the chain in the order that it ran.
+pub fn find(build: Build) -> List<Link> {
+  claim terminates
+  claim result.sum(link => link.running()) + result.sum(link => link.queued())
+    == build.finish - build.start
+  claim result.size > 0 and result[0].ready == build.start
+  claim result[result.size - 1].until == build.finish
+  claim every link in result { is_faithful(build, link) }
+  claim every i in 1..result.size { leads_to(build, result[i - 1], result[i]) }
+
+  var links = List<Link>(), until = build.finish, step = last_to_end(build)
+  loop {
+    decreases step
+    invariant step < build.steps.size and build.steps[step].start <= until <= build.steps[step].end
+    invariant links.sum(link => link.running()) + links.sum(link => link.queued())
+      == build.finish - until
+    invariant every link in links { is_faithful(build, link) }
+    invariant every i in 1..links.size { leads_to(build, links[i], links[i - 1]) }
+    invariant if links.last() is some(later) {
+      build.blocker(later.step) == step and until == later.ready and links[0].until == build.finish
+    } else {
+      until == build.finish
+    }
+
+    ready = build.ready(step)
+    links.push(Link { step, ready, start: build.steps[step].start, until })
+    until = ready
+    step = build.blocker(step) else break
+  }
+
+  links.reversed()
+}
+
+// On a tie this is the later step, so that a final step that takes no time is on the chain.
+fn last_to_end(build: Build) -> StepId {
+  claim result < build.steps.size and build.steps[result].end == build.finish
+
+  build.steps.find_last_where(step => step.end == build.finish)
+    else panic("some step ends at the finish")
+}

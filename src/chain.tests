@@ -1,0 +1,57 @@
+import ./made_up { Sketches, build_from, build_of }
+
+// Describes each link as its step's name, then the time that it queued + the time that it ran.
+fn chain_of(rows: [Str]) -> Text {
+  build = build_from(rows)
+  find(build)
+    .map(link => "{build.steps[link.step].name} {link.queued()}+{link.running()}")
+    .join(", ")
+}
+
+test "the chain follows the prerequisite that ended last, and not the longest" {
+  expect chain_of(["long,w1,0,50,", "late,w2,45,55,", "link,w1,60,70,long;late"])
+    == "late 45+10, link 5+10"
+}
+
+test "the chain starts from the step that ended last, even if nothing needs it" {
+  expect chain_of(["a,w1,0,5,", "b,w1,5,9,a", "docs,w2,1,10,"]) == "docs 1+9"
+}
+
+test "steps that take no time stay on the chain" {
+  expect chain_of(["all,w,9,9,stamp", "stamp,w,9,9,a", "a,w,0,9,"]) == "a 0+9, stamp 0+0, all 0+0"
+  expect chain_of(["only,w,7,7,"]) == "only 0+0"
+}
+
+test "an overlap in bad data is counted once" {
+  expect chain_of(["a,w1,0,50,", "b,w2,47,60,a"]) == "a 0+47, b 0+13"
+}
+
+test "the chain doesn't go forward to a prerequisite that ran later" {
+  expect chain_of(["a,w1,0,10,", "late,w1,30,40,", "b,w2,20,60,a;late"]) == "a 0+10, b 10+40"
+}
+
+test "the longest possible build is exact" {
+  expect chain_of(["a,w,-999999999999999,0,", "b,w,1,999999999999999,a"])
+    == "a 0+999999999999999, b 1+999999999999998"
+}
+
+test "each millisecond of a build is in exactly one link" (sketches: Sketches) {
+  build = build_of(sketches, allow_bad_data: true)
+  links = find(build)
+  for ms in build.start..build.finish {
+    expect links.count(link => link.ready <= ms < link.until) == 1
+  }
+}
+
+// This replays the build with every queue time kept, and knows nothing of how the chain is traced.
+test "slowing any step on the chain delays the finish by as much" (sketches: Sketches) {
+  build = build_of(sketches, allow_bad_data: false)
+  for link in find(build) {
+    var slower = copy sketches
+
+    // It's already the longest that a sketch allows.
+    if slower[link.step].duration == 12 { continue }
+    slower[link.step].duration += 1
+    expect build_of(slower, allow_bad_data: false).finish == build.finish + 1
+  }
+}
