@@ -1,0 +1,37 @@
+// The chain as a table of exact milliseconds.
+import unicode
+import ./build { Build }
+import ./chain { Link }
+import ./wording
+
+pub fn text(build: Build) -> Text {
+  links = chain.find(build)
+  queued = links.sum(link => link.queued())
+  running = links.sum(link => link.running())
+
+  var rows: List<List<Text>> = [["ready at", "queued", "running", "worker", "step"]]
+  for link in links { rows.push(row(build, link)) }
+  rows.push(["total", queued.with_commas(), running.with_commas()])
+
+  "The build took {wording.duration(build.length())}. This chain set its finish time (in ms):\n\n"
+    + unicode.format_table(rows, [:right, :right, :right])
+    + "\n{queued.with_commas()} queued + {running.with_commas()} running"
+    + " = {build.length().with_commas()} ms\n"
+}
+
+fn row(build: Build, link: Link) -> List<Text> {
+  step = build.steps[link.step]
+  var name = copy step.name
+  if build.is_flagged(link.step) { name.add(" (bad data: started early)") }
+  if link.until < step.end {
+    name.add(" (ran {(step.end - link.until).with_commas()} ms more, overlapping the next step)")
+  }
+
+  [
+    (link.ready - build.start).with_commas(),
+    link.queued().with_commas(),
+    link.running().with_commas(),
+    step.worker,
+    name,
+  ]
+}

@@ -1,0 +1,30 @@
+// The words that the report and the chart share.
+import ./build { Build, StepId }
+
+type Seconds = Decimal(3)
+
+// Writes a duration exactly, as in "40m 3.12s".
+pub fn duration(ms: Size) -> Text {
+  if 0 < ms < 1000 { return "{ms}ms" }
+
+  hours = ms / 3_600_000
+  minutes = ms / 60_000 % 60
+  seconds = Seconds.units(ms % 60_000).text().without_trailing_zeros()
+  var parts = List<Text>()
+  if hours > 0 { parts.push("{hours.with_commas()}h") }
+  if minutes > 0 { parts.push("{minutes}m") }
+  if ms % 60_000 > 0 or ms == 0 { parts.push("{seconds}s") }
+  parts.join(" ")
+}
+
+expect [0, 7, 1000, 1050, 60_000, 60_001, 2_403_120, 3_600_000, 3_659_999].map(ms => duration(ms))
+  == ["0s", "7ms", "1s", "1.05s", "1m", "1m 0.001s", "40m 3.12s", "1h", "1h 59.999s"]
+
+// Returns a sentence for each prerequisite that the step didn't wait for.
+pub fn early_starts(build: Build, id: StepId) -> List<Text> {
+  step = build.steps[id]
+  build.unfinished_needs(id).map(need => {
+    early = duration(build.steps[need].end - step.start)
+    "\"{step.name}\" started {early} before its prerequisite \"{build.steps[need].name}\" ended"
+  })
+}
