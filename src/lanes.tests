@@ -1,0 +1,29 @@
+import ./made_up { Sketches, build_from, build_of }
+
+test "workers are in order of name, with numbers by value" {
+  build =
+    build_from(["a,w10,0,1,", "b,w2,0,1,", "c,mac,0,1,", "d,11,0,1,", "e,9,0,1,", "f,é1,0,1,"])
+  expect lay_out(build).lanes.map(lane => lane.worker) == ["9", "11", "mac", "w2", "w10", "é1"]
+}
+
+test "a worker only gets another row for steps that overlap" {
+  build = build_from(["a,w1,0,5,", "b,w1,5,9,", "c,w1,6,12,", "d,w1,12,13,", "e,w2,20,21,"])
+  layout = lay_out(build)
+  expect layout.row_of == [0, 0, 1, 0, 2] and layout.row_count == 3
+  expect layout.lanes.map(lane => (lane.first_row, lane.row_count)) == [(0, 2), (2, 1)]
+}
+
+test "each step is in its worker's lane, and covers no other" (sketches: Sketches) {
+  build = build_of(sketches, allow_bad_data: true)
+  layout = lay_out(build)
+  for id, step in build.steps {
+    row = layout.row_of[id]
+    owners = layout.lanes.filter(lane => lane.first_row <= row < lane.first_row + lane.row_count)
+    expect owners.map(lane => lane.worker) == [step.worker] and owners[0].steps.has(id)
+    for other_id, other in build.steps[..id] {
+      if layout.row_of[other_id] == row {
+        expect other.end <= step.start or step.end <= other.start
+      }
+    }
+  }
+}
