@@ -13,13 +13,14 @@ const good_log = """
 const good_report = """
   The build took 1m 1.25s. This chain set its finish time (in ms):
 
-  ready at  queued  running  worker  step
-         0       0    4,000  w1      configure
-     4,000  17,500   30,500  w2      compile c.c
-    52,000     250    9,000  w1      link
-     total  17,750   43,500
+  ready at  queued  (idle)  running  worker  step
+         0       0     (0)    4,000  w1      configure
+     4,000  17,500   (700)   30,500  w2      compile c.c
+    52,000     250   (250)    9,000  w1      link
+     total  17,750   (950)   43,500
 
   17,750 queued + 43,500 running = 61,250 ms
+  (idle) is the part of the queueing when the step's worker was running nothing.
 
   """
 
@@ -46,12 +47,13 @@ test "bad data is flagged, and the chain still adds up" with scenarios {
   stdout = """
     The build took 60ms. This chain set its finish time (in ms):
 
-    ready at  queued  running  worker  step
-           0       0       47  w1      a (ran 3 ms more, overlapping the next step)
-          47       0       13  w2      b (bad data: started early)
-       total       0       60
+    ready at  queued  (idle)  running  worker  step
+           0       0     (0)       47  w1      a (ran 3 ms more, overlapping the next step)
+          47       0     (0)       13  w2      b (bad data: started early)
+       total       0     (0)       60
 
     0 queued + 60 running = 60 ms
+    (idle) is the part of the queueing when the step's worker was running nothing.
 
     """
   with_tool(() => {

@@ -1,25 +1,29 @@
 // The chain as a table of exact milliseconds.
 import unicode
+import ./activity { Activity }
 import ./build { Build }
 import ./chain { Link }
 import ./wording
 
 pub fn text(build: Build) -> Text {
   links = chain.find(build)
+  load = activity.measure(build)
+  idle = links.sum(link => load.idle_while_queued(build.steps[link.step], link.ready))
   queued = links.sum(link => link.queued())
   running = links.sum(link => link.running())
 
-  var rows: List<List<Text>> = [["ready at", "queued", "running", "worker", "step"]]
-  for link in links { rows.push(row(build, link)) }
-  rows.push(["total", queued.with_commas(), running.with_commas()])
+  var rows: List<List<Text>> = [["ready at", "queued", "(idle)", "running", "worker", "step"]]
+  for link in links { rows.push(row(build, load, link)) }
+  rows.push(["total", queued.with_commas(), "({idle.with_commas()})", running.with_commas()])
 
   "The build took {wording.duration(build.length())}. This chain set its finish time (in ms):\n\n"
-    + unicode.format_table(rows, [:right, :right, :right])
+    + unicode.format_table(rows, [:right, :right, :right, :right])
     + "\n{queued.with_commas()} queued + {running.with_commas()} running"
     + " = {build.length().with_commas()} ms\n"
+    + "(idle) is the part of the queueing when the step's worker was running nothing.\n"
 }
 
-fn row(build: Build, link: Link) -> List<Text> {
+fn row(build: Build, load: Activity, link: Link) -> List<Text> {
   step = build.steps[link.step]
   var name = copy step.name
   if build.is_flagged(link.step) { name.add(" (bad data: started early)") }
@@ -30,6 +34,7 @@ fn row(build: Build, link: Link) -> List<Text> {
   [
     (link.ready - build.start).with_commas(),
     link.queued().with_commas(),
+    "({load.idle_while_queued(step, link.ready).with_commas()})",
     link.running().with_commas(),
     step.worker,
     name,
