@@ -5,6 +5,7 @@ import system
 import ./build { Build }
 import ./build_log
 import ./report
+import ./sample
 import ./wording
 
 // Shows where a build waited. LOG is CSV with the columns step, worker, start, end and needs, or -
@@ -13,6 +14,7 @@ data Options { command: Command }
 
 type Command =
   | chain(log: cli.FileOrDash)  // list the chain that set the finish time, in exact milliseconds
+  | sample                      // print a made-up log of a forty-minute build
 
 Options is cli.Cli { command as "COMMAND" }
 
@@ -62,6 +64,10 @@ fn run(command: Command) -> u8 {
       build = read_build(log)
       write(report.text(build))
       flag_bad_data(build)
+    }
+    :sample => {
+      write(sample.log())
+      0
     }
   }
 }
