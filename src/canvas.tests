@@ -1,0 +1,28 @@
+import ./made_up { build_from }
+
+fn canvas_for(length: Int) -> Canvas { Canvas(build_from(["a,w,500,{500 + length},"]), 1400) }
+
+test "the build fills the plot" {
+  canvas = canvas_for(9800)
+  expect (canvas.x(500), canvas.x(10_300), canvas.ms_per_pixel()) == (220.0, 1200.0, 10)
+}
+
+test "the axis has a few round times, however long the build was" {
+  expect canvas_for(2_400_647).ticks() == List.filled_by(9, n => n * 300_000)
+  expect canvas_for(0).ticks() == [0, 1]
+  for digits in 1..15 {
+    expect 4 <= canvas_for(Int(10).pow(digits)).ticks().size <= 11
+  }
+}
+
+test "a long name loses its middle" {
+  expect shortened("compile storage/unit416", 23) == "compile storage/unit416"
+  expect shortened("compile storage/unit416", 16) == "compile…/unit416"
+  expect shortened("日本語のファイル名", 9) == "日…イル名"
+}
+
+test "a name can't break the SVG" {
+  var canvas = canvas_for(980)
+  canvas.span("step", 500, 510, Strip { top: 1, height: 2 }, ["</title>&", "\u{0}\u{ffff}"])
+  expect canvas.svg().contains("<title>&lt;/title&gt;&amp;\n\u{fffd}\u{fffd}</title>")
+}

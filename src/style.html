@@ -1,0 +1,23 @@
+<style>
+text { font: 12px system-ui, "Segoe UI", Helvetica, Arial, sans-serif; fill: #22303c }
+.title { font-size: 22px; font-weight: 700 }
+.lead { font-size: 14px }
+.heading { font-size: 13px; font-weight: 700 }
+.note { font-size: 11px; fill: #5d6b78 }
+.name { font: 11px ui-monospace, Menlo, Consolas, "DejaVu Sans Mono", monospace }
+.strong { font-weight: 700 }
+.light { fill: #fff }
+.inside { pointer-events: none }
+.middle { text-anchor: middle }
+.end { text-anchor: end }
+.paper { fill: #fff }
+.band { fill: #f3f5f7 }
+.grid { stroke: #dde2e7 }
+.step { fill: #9dbbd6; stroke: #fff; stroke-width: .5 }
+.merged { fill: url(#stripes) }
+.stripe { fill: #9dbbd6 }
+.between-stripes { fill: #d5e2ee }
+.chain { fill: #c0262d }
+.queued { fill: #f2a516 }
+.handover { stroke: #c0262d; stroke-dasharray: 2 2 }
+</style>
