@@ -4,6 +4,8 @@ import io
 import system
 import ./build { Build }
 import ./build_log
+import ./canvas
+import ./chart
 import ./report
 import ./sample
 import ./wording
@@ -13,10 +15,17 @@ import ./wording
 data Options { command: Command }
 
 type Command =
+  | chart(log: cli.FileOrDash, ChartOptions)  // draw the build as SVG
   | chain(log: cli.FileOrDash)  // list the chain that set the finish time, in exact milliseconds
-  | sample                      // print a made-up log of a forty-minute build
+  | sample  // print a made-up log of a forty-minute build
+
+data ChartOptions {
+  out: cli.File?,              // save the chart here, and don't print it
+  width: canvas.Width = 1400,  // in pixels. A wider chart merges fewer steps
+}
 
 Options is cli.Cli { command as "COMMAND" }
+ChartOptions is cli.Cli { out as "-o --out", width as "-w --width" }
 
 const exit_bad_data: u8 = 1
 const exit_refused: u8 = 2
@@ -35,10 +44,19 @@ fn read_build(log: cli.FileOrDash) -> Build {
   }
 }
 
-fn write(output: Str) {
-  io.with_stdout(add => add(output)) catch e {
-    fail Failure { exit_code: exit_output_lost, message: "can't write the output: {e}" }
+fn refuse_to_overwrite(log: Path, out: Path) {
+  is_the_log = io.is_same_file(log, out) catch e { fail output_lost(e) }
+  if is_the_log {
+    fail Failure { exit_code: exit_refused, message: "--out would overwrite the log" }
   }
+}
+
+fn output_lost(error: io.Error) -> Failure {
+  Failure { exit_code: exit_output_lost, message: "can't write the output: {error}" }
+}
+
+fn write(output: Str, out: Path? = none) {
+  io.save_or_print(out, add => add(output)) catch e { fail output_lost(e) }
 }
 
 // Prints the message on standard error, with any control characters escaped, and returns the code.
@@ -60,6 +78,15 @@ fn flag_bad_data(build: Build) -> u8 {
 
 fn run(command: Command) -> u8 {
   match command {
+    :chart(log, options) => {
+      build = read_build(log)
+      if log.path() is some(input) and options.out is some(out) {
+        refuse_to_overwrite(input, out.path())
+      }
+
+      write(chart.svg(build, options.width), options.out?.path())
+      flag_bad_data(build)
+    }
     :chain(log) => {
       build = read_build(log)
       write(report.text(build))

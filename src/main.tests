@@ -1,5 +1,5 @@
 // These tests run the real main on a simulated machine.
-import server/scenarios { CommandResult, run_command, start_command }
+import server/scenarios { CommandResult, read_file, run_command, start_command }
 
 const good_log = """
   step,worker,start,end,needs
@@ -59,6 +59,34 @@ test "bad data is flagged, and the chain still adds up" with scenarios {
   with_tool(() => {
     expect run_command("chain skewed.csv")
       == CommandResult { exit_code: 1, stdout, stderr: skew_warning }
+  })
+}
+
+test "chart prints the same picture that it saves" with scenarios {
+  with_tool(() => {
+    printed = run_command("chart good.csv --width 2000")
+    expect printed.exit_code == 0 and printed.stderr == ""
+    expect printed.stdout.starts_with(`<svg xmlns="http://www.w3.org/2000/svg" width="2000"`)
+    expect run_command("chart good.csv -w 2000 -o out.svg") == CommandResult {}
+    expect read_file("out.svg") == printed.stdout
+  })
+}
+
+test "a log with bad data is still charted" with scenarios {
+  with_tool(() => {
+    expect run_command("chart skewed.csv -o out.svg")
+      == CommandResult { exit_code: 1, stderr: skew_warning }
+    expect read_file("out.svg") is some(picture) and picture.ends_with("</svg>\n")
+  })
+}
+
+test "chart says why it can't save, and never overwrites the log" with scenarios {
+  with_tool(() => {
+    expect run_command("chart good.csv -o ./good.csv")
+      == CommandResult { exit_code: 2, stderr: "buildwait: --out would overwrite the log\n" }
+    expect read_file("good.csv") == good_log
+    expect run_command("chart good.csv -o nowhere/out.svg").exit_code == 3
+    expect run_command("chart good.csv --width 999").exit_code == 2
   })
 }
 

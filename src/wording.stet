@@ -28,3 +28,26 @@ pub fn early_starts(build: Build, id: StepId) -> List<Text> {
     "\"{step.name}\" started {early} before its prerequisite \"{build.steps[need].name}\" ended"
   })
 }
+
+// Rounds to the nearest whole percent. A build that took no time has no shares.
+pub fn share(part: i128, whole: Int) -> Text {
+  if whole == 0 { "–" } else { "{(part * 200 + whole) / (i128(whole) * 2)}%" }
+}
+
+expect [share(0, 0), share(1, 3), share(2, 3), share(3, 3)] == ["–", "33%", "67%", "100%"]
+
+// Returns the lines of a step's tooltip.
+pub fn step_details(build: Build, id: StepId) -> List<Text> {
+  step = build.steps[id]
+  ready = build.ready(id)
+  var lines: List<Text> = ["{step.name} on {step.worker}"]
+  if build.blocker(id) is some(blocker) {
+    lines.push(
+      "waited {duration(ready - build.start)} for prerequisites, last for {build.steps[blocker].name}"
+    )
+  }
+
+  lines.push("queued {duration(step.start - ready)}")
+  lines.push("ran {duration(step.end - step.start)}, from {duration(step.start - build.start)}")
+  lines + early_starts(build, id).map(sentence => "bad data: {sentence}")
+}

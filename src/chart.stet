@@ -1,0 +1,52 @@
+// Puts the chart together.
+import ./activity
+import ./build { Build }
+import ./canvas { Canvas, Strip, Width }
+import ./chain { Link }
+import ./wording
+import ./worker_panel
+
+// Each case is named after its class in style.html.
+table Key | meaning: Str {
+  chain   | "running, on the chain"
+  queued  | "queued: ready, but not started"
+  step    | "running, off the chain"
+  merged  | "tiny steps, merged"
+}
+
+pub fn svg(build: Build, width: Width) -> Text {
+  links = chain.find(build)
+  load = activity.measure(build)
+  var picture = Canvas(build, width)
+  draw_summary(edit picture, build, links, load.by_worker.size)
+  draw_legend(edit picture)
+  worker_panel.draw(edit picture, build, links, load)
+  picture.svg()
+}
+
+fn draw_summary(edit picture: Canvas, build: Build, links: [Link], worker_count: Int) {
+  running = links.sum(link => link.running())
+  queued = links.sum(link => link.queued())
+  size =
+    "{build.steps.size.with_noun("step", "steps")} on {worker_count.with_noun("worker", "workers")}"
+  picture.label("title", canvas.margin, 36, "Where the build waited")
+  picture.label("lead", canvas.margin, 62, "{size} took {wording.duration(build.length())}.")
+  picture.label(
+    "lead",
+    canvas.margin,
+    82,
+    "The chain that set the finish time ran for {wording.duration(running)} ({wording.share(running, build.length())})"
+      + " and queued for {wording.duration(queued)} ({wording.share(queued, build.length())}).",
+  )
+  picture.y = 96
+}
+
+fn draw_legend(edit picture: Canvas) {
+  strip = picture.next_strip(24)
+  var left = canvas.margin
+  for key in Key.all {
+    picture.box(key.name, left, 18, Strip { top: strip.middle() - 6, height: 12 })
+    picture.label("note", left + 24, strip.middle(), key.meaning)
+    left += 44 + key.meaning.size * 6
+  }
+}

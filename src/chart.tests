@@ -1,0 +1,69 @@
+import ./build_log
+import ./made_up { Sketches, build_from, build_of }
+import ./sample
+
+// A rectangle that has a tooltip, as it's read back from the SVG.
+data Drawn { x: F64, y: F64, width: F64, tip: Text }
+
+fn attribute(element: Str, name: Str) -> F64 {
+  rest = element.cut_text(" {name}='").1 else panic("there's no {name} in {element}")
+  rest.cut('\'').0.to_float() else panic("{name} isn't a number in {element}")
+}
+
+// Returns what follows a heading, up to the next one.
+fn panel(picture: Str, heading: Str) -> Str {
+  picture.split_text("<text class='heading'").first_where(part => part.lines()[0].contains(heading))
+    else panic("there's no panel called {heading}")
+}
+
+fn drawn(markup: Str, class: Str) -> List<Drawn> {
+  markup.split_text("<rect class='{class}'").list()[1..].map(element => Drawn {
+    x: attribute(element, "x"),
+    y: attribute(element, "y"),
+    width: attribute(element, "width"),
+    tip: element.cut_text("</title>").0.cut_text("<title>").1 else panic("there's no tooltip"),
+  })
+}
+
+// At a width of 1400, this has a pixel for every 10 ms.
+fn small_build() -> Build {
+  build_from([
+    "gen,w1,0,1000,", "a,w2,0,10,", "b,w2,10,20,", "hog,w2,100,3000,", "link,w2,3000,9800,gen;a",
+  ])
+}
+
+test "the lanes show each step at its time, and the chain's queueing" {
+  lanes = panel(svg(small_build(), 1400), "Steps by worker")
+  [gen, link] = drawn(lanes, "chain") else panic("the chain has two steps")
+  expect (gen.x, gen.width, link.x, link.width) == (220.0, 100.0, 520.0, 680.0) and gen.y < link.y
+  expect link.tip
+    == "link on w2\nwaited 1s for prerequisites, last for gen\nqueued 2s\nran 6.8s, from 3s"
+  expect drawn(lanes, "queued").map(bar => (bar.x, bar.width)) == [(320.0, 200.0)]
+  expect drawn(lanes, "step").map(bar => (bar.x, bar.y, bar.width)) == [(230.0, link.y, 290.0)]
+  expect drawn(lanes, "merged").map(bar => bar.tip) == ["2 tiny steps in 20ms\nfirst: a\nlast: b"]
+  expect lanes.contains(">4 steps, 99% busy<")
+}
+
+test "the summary splits the build's length" {
+  picture = svg(small_build(), 1400)
+  expect picture.contains("5 steps on 2 workers took 9.8s.")
+  expect picture.contains("ran for 7.8s (80%) and queued for 2s (20%).")
+}
+
+fn expect_every_step_is_drawn(build: Build) {
+  lanes = panel(svg(build, 1000), "Steps by worker")
+  highlighted = drawn(lanes, "chain")
+  expect highlighted.all(bar => bar.width >= 3.0)
+  expect highlighted.map(bar => bar.tip.cut_text(" on ").0[..]).sorted()
+    == chain.find(build).map(link => build.steps[link.step].name[..]).sorted()
+  merged = drawn(lanes, "merged").sum(bar => bar.tip.cut(' ').0.to_int() else panic("no count"))
+  expect highlighted.size + drawn(lanes, "step").size + merged == build.steps.size
+}
+
+test "every step is drawn, and each on the chain can be seen" (sketches: Sketches) {
+  expect_every_step_is_drawn(build_of(sketches, allow_bad_data: true))
+}
+
+test "so it is in the sample, where most steps are merged" {
+  expect_every_step_is_drawn(build_log.parse(sample.log()))
+}

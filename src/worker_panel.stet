@@ -1,0 +1,91 @@
+// Draws every step in its worker's lane, with the chain on top.
+import ./activity { Activity }
+import ./bars { Bar }
+import ./build { Build }
+import ./canvas { Canvas, Strip }
+import ./chain { Link }
+import ./lanes { Lane }
+import ./wording
+
+const row_height = 24
+const bar_height = 15
+const queue_height = 4
+
+pub fn draw(edit picture: Canvas, build: Build, links: [Link], load: Activity) {
+  layout = lanes.lay_out(build)
+  picture.heading("Steps by worker")
+  picture.axis()
+  area = picture.next_strip(layout.row_count * row_height)
+  for index, lane in layout.lanes {
+    draw_lane(edit picture, build, load, lane, area, index % 2 == 0)
+  }
+
+  picture.grid(area)
+
+  for at, link in links {
+    strip = bar_strip(area, layout.row_of[link.step])
+    earlier = if at > 0 { bar_strip(area, layout.row_of[links[at - 1].step]) } else { strip }
+    draw_wait(edit picture, build, link, earlier, strip)
+  }
+
+  // The chain comes last, so that no neighbor can cover a step on it.
+  on_chain = Set.of(links.map(link => link.step))
+  var all_bars = bars.arrange(build, links, layout.row_of, picture.ms_per_pixel())
+  all_bars.sort_by(bar => on_chain.has(bar.steps[0]))
+  for bar in all_bars {
+    draw_bar(edit picture, build, bar, bar_strip(area, bar.row), on_chain.has(bar.steps[0]))
+  }
+}
+
+fn bar_strip(area: Strip, row: Int) -> Strip {
+  Strip { top: area.top + row * row_height + 3, height: bar_height }
+}
+
+fn draw_lane(
+  edit picture: Canvas,
+  build: Build,
+  load: Activity,
+  lane: Lane,
+  area: Strip,
+  is_shaded: Bool,
+) {
+  strip = Strip { top: area.top + lane.first_row * row_height, height: lane.row_count * row_height }
+  if is_shaded {
+    picture.box("band", canvas.margin, picture.width - 2 * canvas.margin, strip)
+  }
+
+  picture.row_name(strip, lane.worker)
+  busy = wording.share(load.by_worker[lane.worker].total(build.start, build.finish), build.length())
+  summary = "{lane.steps.size.with_noun("step", "steps")}, {busy} busy"
+  picture.label("note end", picture.width - canvas.margin - 6, strip.middle(), summary)
+}
+
+// Joins a link to the one before it. The queueing goes under the row, so that the steps which held
+// the worker meanwhile stay in view.
+fn draw_wait(edit picture: Canvas, build: Build, link: Link, earlier: Strip, strip: Strip) {
+  below = Strip { top: strip.top + strip.height + 1, height: queue_height }
+  picture.vertical_line("handover", link.ready, earlier.middle(), below.middle())
+  if link.queued() > 0 {
+    picture.span("queued", link.ready, link.start, below, wording.step_details(build, link.step))
+  }
+}
+
+fn draw_bar(edit picture: Canvas, build: Build, bar: Bar, strip: Strip, is_on_chain: Bool) {
+  [id] = bar.steps else {
+    tips: List<Text> = [
+      "{bar.steps.size.with_commas()} tiny steps in {wording.duration(bar.end - bar.start)}",
+      "first: {build.steps[bar.steps[0]].name}",
+      "last: {build.steps[bar.steps[bar.steps.size - 1]].name}",
+    ]
+    return picture.span("merged", bar.start, bar.end, strip, tips, min_width: 1.0)
+  }
+
+  (class, min_width, name_class) = if is_on_chain {
+    ("chain", 3.0, "light")
+  } else {
+    ("step", 1.5, "")
+  }
+
+  picture.span(class, bar.start, bar.end, strip, wording.step_details(build, id), min_width)
+  picture.span_name(name_class, bar.start, bar.end, strip, build.steps[id].name)
+}
