@@ -31,6 +31,7 @@ pub fn Canvas.new(build: Build, width: Width) -> Canvas {
 }
 
 pub fn Canvas.plot_right(self) -> Int { @width - right_gutter }
+pub fn Canvas.figures_right(self) -> Int { @width - margin - 6 }
 pub fn Canvas.plot_width(self) -> Int { @plot_right() - plot_left }
 pub fn Canvas.ms_per_pixel(self) -> Int { @length / @plot_width() }
 

@@ -3,6 +3,7 @@ import ./activity
 import ./build { Build }
 import ./canvas { Canvas, Strip, Width }
 import ./chain { Link }
+import ./chain_panel
 import ./wording
 import ./worker_panel
 
@@ -10,6 +11,7 @@ import ./worker_panel
 table Key | meaning: Str {
   chain   | "running, on the chain"
   queued  | "queued: ready, but not started"
+  blocked | "waiting for prerequisites"
   step    | "running, off the chain"
   merged  | "tiny steps, merged"
 }
@@ -20,6 +22,7 @@ pub fn svg(build: Build, width: Width) -> Text {
   var picture = Canvas(build, width)
   draw_summary(edit picture, build, links, load.by_worker.size)
   draw_legend(edit picture)
+  chain_panel.draw(edit picture, build, links)
   worker_panel.draw(edit picture, build, links, load)
   picture.svg()
 }

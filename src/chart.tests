@@ -67,3 +67,37 @@ test "every step is drawn, and each on the chain can be seen" (sketches: Sketche
 test "so it is in the sample, where most steps are merged" {
   expect_every_step_is_drawn(build_log.parse(sample.log()))
 }
+
+// Returns the names and figures in the chain's panel, row by row.
+fn chain_table(build: Build) -> List<List<Text>> {
+  elements = panel(svg(build, 1400), "The chain").split_text("<text class='name").list()[1..]
+  cells: List<Text> =
+    elements.map(element => "{element.cut('<').0.cut_last('>').1 else panic("no text")}")
+  cells.chunks(3).list().map(row => copy row)
+}
+
+test "the waterfall separates waiting for prerequisites, queueing and running" {
+  waterfall = panel(svg(small_build(), 1400), "The chain")
+  blocked = drawn(waterfall, "blocked")
+  expect blocked.map(bar => (bar.x, bar.width)) == [(220.0, 100.0)]
+  expect drawn(waterfall, "queued").map(bar => (bar.x, bar.width))
+    == [(320.0, 200.0), (320.0, 200.0)]
+  expect drawn(waterfall, "chain").map(bar => bar.width) == [100.0, 680.0, 100.0, 680.0]
+  expect chain_table(small_build())
+    == [["gen", "0", "1,000"], ["link", "2,000", "6,800"], ["total 9,800 ms", "2,000", "7,800"]]
+}
+
+test "a long chain lists its longest steps, and still adds up" {
+  // Step n queues for 1 ms and runs for n ms.
+  var rows: List<Text> = ["s0,w,0,0,"], now = 0
+  for n in 1..25 {
+    rows.push("s{n},w,{now + 1},{now + 1 + n},s{n - 1}")
+    now += 1 + n
+  }
+
+  build = build_from(rows.map(row => row[..]))
+  table = chain_table(build)
+  expect table[..20] == List.filled_by(20, at => copy ["s{at + 5}", "1", "{at + 5}"][..])
+  expect table[20..] == [["5 shorter steps", "4", "10"], ["total 324 ms", "24", "300"]]
+  expect_every_step_is_drawn(build)
+}

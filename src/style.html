@@ -19,5 +19,6 @@ text { font: 12px system-ui, "Segoe UI", Helvetica, Arial, sans-serif; fill: #22
 .between-stripes { fill: #d5e2ee }
 .chain { fill: #c0262d }
 .queued { fill: #f2a516 }
+.blocked { fill: #b7abdd }
 .handover { stroke: #c0262d; stroke-dasharray: 2 2 }
 </style>

@@ -22,18 +22,21 @@ pub fn draw(edit picture: Canvas, build: Build, links: [Link], load: Activity) {
 
   picture.grid(area)
 
+  on_chain = Set.of(links.map(link => link.step))
+  all_bars = bars.arrange(build, links, layout.row_of, picture.ms_per_pixel())
+  for bar in all_bars.filter(bar => not on_chain.has(bar.steps[0])) {
+    draw_bar(edit picture, build, bar, bar_strip(area, bar.row), is_on_chain: false)
+  }
+
   for at, link in links {
     strip = bar_strip(area, layout.row_of[link.step])
     earlier = if at > 0 { bar_strip(area, layout.row_of[links[at - 1].step]) } else { strip }
     draw_wait(edit picture, build, link, earlier, strip)
   }
 
-  // The chain comes last, so that no neighbor can cover a step on it.
-  on_chain = Set.of(links.map(link => link.step))
-  var all_bars = bars.arrange(build, links, layout.row_of, picture.ms_per_pixel())
-  all_bars.sort_by(bar => on_chain.has(bar.steps[0]))
-  for bar in all_bars {
-    draw_bar(edit picture, build, bar, bar_strip(area, bar.row), on_chain.has(bar.steps[0]))
+  // These come last, so that no other step can cover one.
+  for bar in all_bars.filter(bar => on_chain.has(bar.steps[0])) {
+    draw_bar(edit picture, build, bar, bar_strip(area, bar.row), is_on_chain: true)
   }
 }
 
@@ -57,7 +60,7 @@ fn draw_lane(
   picture.row_name(strip, lane.worker)
   busy = wording.share(load.by_worker[lane.worker].total(build.start, build.finish), build.length())
   summary = "{lane.steps.size.with_noun("step", "steps")}, {busy} busy"
-  picture.label("note end", picture.width - canvas.margin - 6, strip.middle(), summary)
+  picture.label("note end", picture.figures_right(), strip.middle(), summary)
 }
 
 // Joins a link to the one before it. The queueing goes under the row, so that the steps which held

@@ -1,0 +1,88 @@
+// Draws the chain as a waterfall, beside its times in exact milliseconds.
+import ./build { Build }
+import ./canvas { Canvas, Strip }
+import ./chain { Link }
+import ./wording
+
+// A longer chain lists just its longest links here. All of them are drawn in the last row, and in
+// the workers' lanes.
+const max_listed = 20
+
+const row_height = 18
+const column_width = 92
+
+pub fn draw(edit picture: Canvas, build: Build, links: [Link]) {
+  var by_length = List.filled_by(links.size, at => at)
+  by_length.sort_by(at => links[at].ready - links[at].until)
+  longest = by_length.first_items(max_listed)
+  others = by_length[longest.size..].map(at => links[at])
+
+  picture.heading("The chain that set the finish time")
+  draw_columns(
+    edit picture,
+    "note",
+    Strip { top: picture.y - 24, height: 20 },
+    "queued, ms",
+    "running, ms",
+  )
+  picture.axis()
+  picture.grid(Strip { top: picture.y, height: longest.size * row_height })
+  for at in longest.sorted() {
+    link = links[at]
+    strip = begin_row(edit picture, build.steps[link.step].name, [link], "name")
+    if link.ready > build.start {
+      tips = wording.step_details(build, link.step)
+      picture.span(
+        "blocked",
+        build.start,
+        link.ready,
+        Strip { top: strip.middle() - 2, height: 4 },
+        tips,
+      )
+    }
+
+    draw_link(edit picture, build, link, strip, min_width: 2.0)
+  }
+
+  if not others.is_empty() {
+    strip = begin_row(
+      edit picture,
+      others.size.with_noun("shorter step", "shorter steps"),
+      others,
+      "name",
+    )
+    for link in others { draw_link(edit picture, build, link, strip) }
+  }
+
+  picture.y += 6
+  picture.box("band", canvas.margin, picture.width - 2 * canvas.margin, Strip {
+    top: picture.y - 3,
+    height: row_height + 6,
+  })
+
+  strip = begin_row(edit picture, "total {build.length().with_commas()} ms", links, "name strong")
+  for link in links { draw_link(edit picture, build, link, strip) }
+}
+
+// Writes a row's name and its links' times, and returns where its bars go.
+fn begin_row(edit picture: Canvas, name: Str, links: [Link], class: Str) -> Strip {
+  row = picture.next_strip(row_height)
+  picture.row_name(row, name)
+  queued = links.sum(link => link.queued())
+  running = links.sum(link => link.running())
+  draw_columns(edit picture, class, row, queued.with_commas(), running.with_commas())
+  Strip { top: row.top + 3, height: row_height - 6 }
+}
+
+fn draw_columns(edit picture: Canvas, class: Str, row: Strip, queued: Str, running: Str) {
+  right = picture.figures_right()
+  picture.label("{class} end", right - column_width, row.middle(), queued)
+  picture.label("{class} end", right, row.middle(), running)
+}
+
+// Links that share a row get no least width, which would paint over their neighbors' queueing.
+fn draw_link(edit picture: Canvas, build: Build, link: Link, strip: Strip, min_width: F64 = 0.0) {
+  tips = wording.step_details(build, link.step)
+  if link.queued() > 0 { picture.span("queued", link.ready, link.start, strip, tips) }
+  picture.span("chain", link.start, link.until, strip, tips, min_width)
+}
