@@ -1,5 +1,6 @@
 // Puts the chart together.
 import ./activity
+import ./activity_panel
 import ./build { Build }
 import ./canvas { Canvas, Strip, Width }
 import ./chain { Link }
@@ -24,6 +25,7 @@ pub fn svg(build: Build, width: Width) -> Text {
   draw_legend(edit picture)
   chain_panel.draw(edit picture, build, links)
   worker_panel.draw(edit picture, build, links, load)
+  activity_panel.draw(edit picture, build, load)
   picture.svg()
 }
 

@@ -20,5 +20,6 @@ text { font: 12px system-ui, "Segoe UI", Helvetica, Arial, sans-serif; fill: #22
 .chain { fill: #c0262d }
 .queued { fill: #f2a516 }
 .blocked { fill: #b7abdd }
+.busy { fill: #4f83b0 }
 .handover { stroke: #c0262d; stroke-dasharray: 2 2 }
 </style>
