@@ -65,10 +65,18 @@ pub fn Canvas.span(
 ) {
   x = number(@x(from))
   width = number(max(@x(to) - @x(from), min_width))
-  tooltip = tips.map(tip => printf.replace_control_chars(tip)).join("\n")
   @add(
-    "<rect class='{class}' x='{x}' y='{strip.top}' width='{width}' height='{strip.height}'><title>{tooltip}</title></rect>"
+    "<rect class='{class}' x='{x}' y='{strip.top}' width='{width}' height='{strip.height}'>{tooltip(tips)}</rect>"
   )
+}
+
+// Draws the mark for bad data, a triangle that points down at (x, y).
+pub fn Canvas.flag(edit self, x: F64, y: Int, tips: [Text]) {
+  @add("<path class='flag' d='M{number(x)} {y}l-6 -10h12Z'>{tooltip(tips)}</path>")
+}
+
+fn tooltip(lines: [Text]) -> Html {
+  "<title>{lines.map(line => printf.replace_control_chars(line)).join("\n")}</title>"
 }
 
 pub fn Canvas.vertical_line(edit self, class: Str, time: Int, from_y: Int, to_y: Int) {
@@ -93,6 +101,11 @@ pub fn Canvas.span_name(edit self, class: Str, from: Int, to: Int, strip: Strip,
   if columns < min(unicode.display_width(name), 12) { return }
   left = @x(from).to_int_clamped(0, @width) + 4
   @label("name inside {class}", left, strip.middle(), shortened(name, columns))
+}
+
+// Writes a line that may be as wide as the picture.
+pub fn Canvas.wide_line(edit self, left: Int, strip: Strip, text: Str) {
+  @label("name", left, strip.middle(), shortened(text, columns_in(F64(@figures_right() - left))))
 }
 
 fn columns_in(pixels: F64) -> Int { (pixels / name_char_width).to_int_clamped(0, 1000) }

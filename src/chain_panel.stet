@@ -42,6 +42,9 @@ pub fn draw(edit picture: Canvas, build: Build, links: [Link]) {
     }
 
     draw_link(edit picture, build, link, strip, min_width: 2.0)
+    if build.is_flagged(link.step) {
+      picture.flag(picture.x(link.start), strip.top + 4, wording.step_details(build, link.step))
+    }
   }
 
   if not others.is_empty() {

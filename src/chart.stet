@@ -8,6 +8,8 @@ import ./chain_panel
 import ./wording
 import ./worker_panel
 
+const max_warnings = 5
+
 // Each case is named after its class in style.html.
 table Key | meaning: Str {
   chain   | "running, on the chain"
@@ -22,6 +24,7 @@ pub fn svg(build: Build, width: Width) -> Text {
   load = activity.measure(build)
   var picture = Canvas(build, width)
   draw_summary(edit picture, build, links, load.by_worker.size)
+  draw_bad_data(edit picture, build)
   draw_legend(edit picture)
   chain_panel.draw(edit picture, build, links)
   worker_panel.draw(edit picture, build, links, load)
@@ -44,6 +47,30 @@ fn draw_summary(edit picture: Canvas, build: Build, links: [Link], worker_count:
       + " and queued for {wording.duration(queued)} ({wording.share(queued, build.length())}).",
   )
   picture.y = 96
+}
+
+// This goes above the panels, since it says how far to trust them.
+fn draw_bad_data(edit picture: Canvas, build: Build) {
+  flagged = List.filled_by(build.steps.size, id => id).filter(id => build.is_flagged(id))
+  if flagged.is_empty() { return }
+
+  warnings = flagged.flat_map(id => wording.early_starts(build, id))
+  var lines = copy warnings.first_items(max_warnings)
+  if warnings.size > lines.size {
+    lines.push("and {(warnings.size - lines.size).with_commas()} more")
+  }
+
+  frame = Strip { top: picture.y + 4, height: 36 + 16 * lines.size }
+  picture.box("warning", canvas.margin, picture.width - 2 * canvas.margin, frame)
+  title = "Bad data: {flagged.size.with_noun("step", "steps")} started before a prerequisite ended"
+  picture.flag(F64(canvas.margin + 16), frame.top + 21, [title])
+  picture.label("strong", canvas.margin + 30, frame.top + 16, title)
+  picture.y = frame.top + 27
+  for line in lines {
+    picture.wide_line(canvas.margin + 30, picture.next_strip(16), line)
+  }
+
+  picture.y = frame.top + frame.height + 10
 }
 
 fn draw_legend(edit picture: Canvas) {

@@ -101,3 +101,28 @@ test "a long chain lists its longest steps, and still adds up" {
   expect table[20..] == [["5 shorter steps", "4", "10"], ["total 324 ms", "24", "300"]]
   expect_every_step_is_drawn(build)
 }
+
+test "bad data is named at the top, and marked where the step starts" {
+  picture = svg(build_from(["a,w1,0,5000,", "b,w2,4990,9800,a"]), 1400)
+  expect picture.contains(">Bad data: 1 step started before a prerequisite ended<")
+  expect picture.contains(
+    ">&quot;b&quot; started 10ms before its prerequisite &quot;a&quot; ended<"
+  )
+  expect panel(picture, "The chain").contains("<path class='flag' d='M719 ")
+  expect panel(picture, "Steps by worker").contains("<path class='flag' d='M719 ")
+}
+
+test "a flood of bad data is counted" {
+  rows = List.filled_by(8, n => "s{n},w{n},{n},100,a") + ["a,w,0,50,"]
+  picture = svg(build_from(rows.map(row => row[..])), 1400)
+  expect picture.contains(">Bad data: 8 steps started") and picture.contains(">and 3 more<")
+}
+
+test "just the steps that started early are marked" (sketches: Sketches) {
+  build = build_of(sketches, allow_bad_data: true)
+  early = build.steps.filter(step => step.needs.any(need => step.start < build.steps[need].end))
+  picture = svg(build, 1000)
+  marks = panel(picture, "Steps by worker").split_text("<path class='flag'").list()[1..]
+  expect marks.size == early.size and picture.contains("Bad data") == (early.size > 0)
+  for at, step in early { expect marks[at].contains("<title>{step.name} on ") }
+}

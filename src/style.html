@@ -21,5 +21,7 @@ text { font: 12px system-ui, "Segoe UI", Helvetica, Arial, sans-serif; fill: #22
 .queued { fill: #f2a516 }
 .blocked { fill: #b7abdd }
 .busy { fill: #4f83b0 }
+.flag { fill: #111; stroke: #fff }
+.warning { fill: #fff3c4; stroke: #111 }
 .handover { stroke: #c0262d; stroke-dasharray: 2 2 }
 </style>

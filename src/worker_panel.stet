@@ -38,6 +38,12 @@ pub fn draw(edit picture: Canvas, build: Build, links: [Link], load: Activity) {
   for bar in all_bars.filter(bar => on_chain.has(bar.steps[0])) {
     draw_bar(edit picture, build, bar, bar_strip(area, bar.row), is_on_chain: true)
   }
+
+  for id, step in build.steps {
+    if not build.is_flagged(id) { continue }
+    top = bar_strip(area, layout.row_of[id]).top
+    picture.flag(picture.x(step.start), top + 4, wording.step_details(build, id))
+  }
 }
 
 fn bar_strip(area: Strip, row: Int) -> Strip {
