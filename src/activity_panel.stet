@@ -6,6 +6,9 @@ import ./canvas { Canvas }
 
 const plot_height = 64
 
+// One step that waits alone has to show, even on a scale of thousands.
+const least_height = 2.0
+
 type Direction = up | down
 
 // `scale` is the count that fills the plot's height.
@@ -54,13 +57,16 @@ fn draw_plot(edit picture: Canvas, build: Build, plot: Plot) {
   picture.box("band", canvas.plot_left, picture.plot_width(), strip)
   picture.grid(strip)
   picture.label("end", canvas.plot_left - 8, strip.middle(), plot.name)
-  picture.label("note end", canvas.plot_left - 8, baseline, "0")
+  if plot.direction is :up {
+    picture.label("note end", canvas.plot_left - 8, baseline, "0")
+  }
+
   peak = plot.level.peak()
   if peak == 0 {
     return picture.label("note end", picture.figures_right(), strip.middle(), "none")
   }
 
-  mean = average(plot.level, build.start, build.finish).to_fixed(1)
+  mean = average(plot.level, build.start, build.finish).to_fixed(1).with_commas()
   picture.label(
     "note end",
     canvas.plot_left - 8,
@@ -73,7 +79,7 @@ fn draw_plot(edit picture: Canvas, build: Build, plot: Plot) {
     strip.middle(),
     "peak {peak.with_commas()}, average {mean}",
   )
-  path = outline(picture, build, plot.level, baseline, F64(far_edge - baseline) / F64(plot.scale))
+  path = outline(picture, build, plot, baseline)
   picture.add("<path class='{plot.class}' d='{path}'/>")
 }
 
@@ -84,18 +90,14 @@ fn average(level: Level, from: Int, to: Int) -> F64 {
 }
 
 // Traces the level's average over each pixel, or over each millisecond if those are wider.
-fn outline(
-  picture: Canvas,
-  build: Build,
-  level: Level,
-  baseline: Int,
-  pixels_per_count: F64,
-) -> Text {
+fn outline(picture: Canvas, build: Build, plot: Plot, baseline: Int) -> Text {
   columns = min(picture.plot_width(), build.length())
   var path = "M{canvas.plot_left} {baseline}", from = build.start, last_y = "{baseline}"
   for column in 1..=columns {
     to = build.start + Int(i128(build.length()) * column / columns)
-    y = canvas.number(F64(baseline) + average(level, from, to) * pixels_per_count)
+    count = average(plot.level, from, to)
+    height = max(count * F64(plot_height) / F64(plot.scale), min(count, 1.0) * least_height)
+    y = canvas.number(F64(baseline) + if plot.direction is :up { -height } else { height })
     if y != last_y { path.add("H{canvas.number(picture.x(from))}V{y}") }
     last_y = y
     from = to

@@ -22,6 +22,12 @@ test "a pixel shows the average of its milliseconds" {
     .contains("d='M220 104H220V40H221V72H222V104H1200V104Z'")
 }
 
+test "a step that queues alone can be seen beside a long queue" {
+  rows = List.filled_by(639, n => "s{n},w,1000,1000,") + ["first,w,0,0,", "last,w,5000,9800,"]
+  expect plots_of(rows.map(row => row[..]))
+    .contains("d='M220 104H220V168H320V106H720V104H1200V104Z'")
+}
+
 test "a build that took no time has empty plots" {
   plots = plots_of(["a,w,5,5,"])
   expect plots.count(">none<") == 3 and not plots.contains("<path")

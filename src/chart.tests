@@ -34,7 +34,7 @@ fn small_build() -> Build {
 
 test "the lanes show each step at its time, and the chain's queueing" {
   lanes = panel(svg(small_build(), 1400), "Steps by worker")
-  [gen, link] = drawn(lanes, "chain") else panic("the chain has two steps")
+  [link, gen] = drawn(lanes, "chain-step") else panic("the chain has two steps")
   expect (gen.x, gen.width, link.x, link.width) == (220.0, 100.0, 520.0, 680.0) and gen.y < link.y
   expect link.tip
     == "link on w2\nwaited 1s for prerequisites, last for gen\nqueued 2s\nran 6.8s, from 3s"
@@ -42,6 +42,12 @@ test "the lanes show each step at its time, and the chain's queueing" {
   expect drawn(lanes, "step").map(bar => (bar.x, bar.y, bar.width)) == [(230.0, link.y, 290.0)]
   expect drawn(lanes, "merged").map(bar => bar.tip) == ["2 tiny steps in 20ms\nfirst: a\nlast: b"]
   expect lanes.contains(">4 steps, 99% busy<")
+}
+
+test "a tiny step on the chain is painted over its neighbors" {
+  build = build_from(["a,w,0,5000,", "stamp,w,5000,5001,a", "b,w,5001,9800,stamp"])
+  painted = drawn(panel(svg(build, 1400), "Steps by worker"), "chain-step")
+  expect painted.size == 3 and painted[2].tip.starts_with("stamp") and painted[2].width == 3.0
 }
 
 test "the summary splits the build's length" {
@@ -52,7 +58,7 @@ test "the summary splits the build's length" {
 
 fn expect_every_step_is_drawn(build: Build) {
   lanes = panel(svg(build, 1000), "Steps by worker")
-  highlighted = drawn(lanes, "chain")
+  highlighted = drawn(lanes, "chain-step")
   expect highlighted.all(bar => bar.width >= 3.0)
   expect highlighted.map(bar => bar.tip.cut_text(" on ").0[..]).sorted()
     == chain.find(build).map(link => build.steps[link.step].name[..]).sorted()

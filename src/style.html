@@ -18,6 +18,7 @@ text { font: 12px system-ui, "Segoe UI", Helvetica, Arial, sans-serif; fill: #22
 .stripe { fill: #9dbbd6 }
 .between-stripes { fill: #d5e2ee }
 .chain { fill: #c0262d }
+.chain-step { fill: #c0262d; stroke: #fff; stroke-width: .5 }
 .queued { fill: #f2a516 }
 .blocked { fill: #b7abdd }
 .busy { fill: #4f83b0 }

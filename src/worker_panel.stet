@@ -34,8 +34,9 @@ pub fn draw(edit picture: Canvas, build: Build, links: [Link], load: Activity) {
     draw_wait(edit picture, build, link, earlier, strip)
   }
 
-  // These come last, so that no other step can cover one.
-  for bar in all_bars.filter(bar => on_chain.has(bar.steps[0])) {
+  // These come last, and the briefest last of all, so that no longer step can cover one.
+  chain_bars = all_bars.filter(bar => on_chain.has(bar.steps[0]))
+  for bar in chain_bars.sorted_by(bar => bar.start - bar.end) {
     draw_bar(edit picture, build, bar, bar_strip(area, bar.row), is_on_chain: true)
   }
 
@@ -90,7 +91,7 @@ fn draw_bar(edit picture: Canvas, build: Build, bar: Bar, strip: Strip, is_on_ch
   }
 
   (class, min_width, name_class) = if is_on_chain {
-    ("chain", 3.0, "light")
+    ("chain-step", 3.0, "light")
   } else {
     ("step", 1.5, "")
   }
