@@ -1,0 +1,43 @@
+#!/bin/sh
+# Runs the sample, and logs far larger than the spec's, through the built program.
+set -eu
+
+# Checks that both commands accept the log, that the chain adds up, and that the SVG is valid XML.
+check() {
+  "$PROGRAM" chain "$1" > chain.txt
+  grep -qF " = $2 ms" chain.txt || { echo "$1: expected $2 ms: $(tail -n 2 chain.txt)"; exit 1; }
+  tr -d , < chain.txt | awk '/ queued \+ / { adds_up = $1 + $4 == $7 } END { exit !adds_up }'
+  "$PROGRAM" chart "$1" -o chart.svg
+  python3 -c 'import xml.etree.ElementTree as tree; tree.parse("chart.svg")'
+}
+
+expect_count() {
+  count=$(grep -c "$1" chart.svg || true)
+  [ "$count" = "$2" ] || { echo "expected $2 of $1, but got $count"; exit 1; }
+}
+
+"$PROGRAM" sample > sample.csv
+check sample.csv 2,400,647
+
+# 200,000 tiny steps on 50 workers, and a last one that needs them all.
+awk 'BEGIN {
+  print "step,worker,start,end,needs"
+  for (n = 0; n < 200000; n++) printf "s%d,w%d,%d,%d,\n", n, n % 50, int(n / 50) * 600, int(n / 50) * 600 + 590
+  printf "all,w0,2400000,2400001,"
+  for (n = 0; n < 200000; n++) printf "s%d;", n
+  print ""
+}' > wide.csv
+check wide.csv 2,400,001
+expect_count "class='merged' .*<title>" 50
+
+# 50,000 tiny steps that are all on the chain, last first.
+awk 'BEGIN {
+  print "step,worker,start,end,needs"
+  for (n = 49999; n >= 0; n--) printf "s%d,w%d,%d,%d,%s\n", n, n % 8, n * 48, n * 48 + 40, n ? "s" (n - 1) : ""
+}' > deep.csv
+check deep.csv 2,399,992
+expect_count "class='chain-step'" 50000
+
+# Names that XML can't hold as they are.
+printf 'step,worker,start,end,needs\n<a>&\001\357\277\277,]]>,0,5,\n' > odd.csv
+check odd.csv 5
