@@ -70,6 +70,19 @@ pub fn Canvas.span(
   )
 }
 
+// Draws many spans as one shape, with no tooltips, which is far lighter for a browser.
+pub fn Canvas.spans(edit self, class: Str, times: [(Int, Int)], strip: Strip) {
+  var path = ""
+  for (from, to) in times {
+    (left, right) = (number(@x(from)), number(@x(to)))
+    if left != right {
+      path.add("M{left} {strip.top}H{right}v{strip.height}H{left}Z")
+    }
+  }
+
+  @add("<path class='{class}' d='{path}'/>")
+}
+
 // Draws the mark for bad data, a triangle that points down at (x, y).
 pub fn Canvas.flag(edit self, x: F64, y: Int, tips: [Text]) {
   @add("<path class='flag' d='M{number(x)} {y}l-6 -10h12Z'>{tooltip(tips)}</path>")

@@ -29,22 +29,12 @@ pub fn draw(edit picture: Canvas, build: Build, links: [Link]) {
   picture.grid(Strip { top: picture.y, height: longest.size * row_height })
   for at in longest.sorted() {
     link = links[at]
-    strip = begin_row(edit picture, build.steps[link.step].name, [link], "name")
-    if link.ready > build.start {
-      tips = wording.step_details(build, link.step)
-      picture.span(
-        "blocked",
-        build.start,
-        link.ready,
-        Strip { top: strip.middle() - 2, height: 4 },
-        tips,
-      )
-    }
-
-    draw_link(edit picture, build, link, strip, min_width: 2.0)
-    if build.is_flagged(link.step) {
-      picture.flag(picture.x(link.start), strip.top + 4, wording.step_details(build, link.step))
-    }
+    draw_link(
+      edit picture,
+      build,
+      link,
+      begin_row(edit picture, build.steps[link.step].name, [link], "name"),
+    )
   }
 
   if not others.is_empty() {
@@ -54,7 +44,7 @@ pub fn draw(edit picture: Canvas, build: Build, links: [Link]) {
       others,
       "name",
     )
-    for link in others { draw_link(edit picture, build, link, strip) }
+    draw_together(edit picture, others, strip)
   }
 
   picture.y += 6
@@ -64,7 +54,7 @@ pub fn draw(edit picture: Canvas, build: Build, links: [Link]) {
   })
 
   strip = begin_row(edit picture, "total {build.length().with_commas()} ms", links, "name strong")
-  for link in links { draw_link(edit picture, build, link, strip) }
+  draw_together(edit picture, links, strip)
 }
 
 // Writes a row's name and its links' times, and returns where its bars go.
@@ -83,9 +73,25 @@ fn draw_columns(edit picture: Canvas, class: Str, row: Strip, queued: Str, runni
   picture.label("{class} end", right, row.middle(), running)
 }
 
-// Links that share a row get no least width, which would paint over their neighbors' queueing.
-fn draw_link(edit picture: Canvas, build: Build, link: Link, strip: Strip, min_width: F64 = 0.0) {
+fn draw_link(edit picture: Canvas, build: Build, link: Link, strip: Strip) {
   tips = wording.step_details(build, link.step)
+  if link.ready > build.start {
+    picture.span(
+      "blocked",
+      build.start,
+      link.ready,
+      Strip { top: strip.middle() - 2, height: 4 },
+      tips,
+    )
+  }
+
   if link.queued() > 0 { picture.span("queued", link.ready, link.start, strip, tips) }
-  picture.span("chain", link.start, link.until, strip, tips, min_width)
+  picture.span("chain", link.start, link.until, strip, tips, min_width: 2.0)
+  if build.is_flagged(link.step) { picture.flag(picture.x(link.start), strip.top + 4, tips) }
+}
+
+// These get no least width, which would paint over their neighbors' queueing.
+fn draw_together(edit picture: Canvas, links: [Link], strip: Strip) {
+  picture.spans("queued", links.map(link => (link.ready, link.start)), strip)
+  picture.spans("chain", links.map(link => (link.start, link.until)), strip)
 }

@@ -86,9 +86,10 @@ test "the waterfall separates waiting for prerequisites, queueing and running" {
   waterfall = panel(svg(small_build(), 1400), "The chain")
   blocked = drawn(waterfall, "blocked")
   expect blocked.map(bar => (bar.x, bar.width)) == [(220.0, 100.0)]
-  expect drawn(waterfall, "queued").map(bar => (bar.x, bar.width))
-    == [(320.0, 200.0), (320.0, 200.0)]
-  expect drawn(waterfall, "chain").map(bar => bar.width) == [100.0, 680.0, 100.0, 680.0]
+  expect drawn(waterfall, "queued").map(bar => (bar.x, bar.width)) == [(320.0, 200.0)]
+  expect drawn(waterfall, "chain").map(bar => bar.width) == [100.0, 680.0]
+  expect waterfall.contains("<path class='queued' d='M320 225H520v12H320Z'/>")
+  expect waterfall.contains("<path class='chain' d='M220 225H320v12H220ZM520 225H1200v12H520Z'/>")
   expect chain_table(small_build())
     == [["gen", "0", "1,000"], ["link", "2,000", "6,800"], ["total 9,800 ms", "2,000", "7,800"]]
 }
