@@ -76,9 +76,10 @@ fn draw_plot(edit picture: Canvas, build: Build, plot: Plot) {
   picture.label(
     "note end",
     picture.figures_right(),
-    strip.middle(),
-    "peak {peak.with_commas()}, average {mean}",
+    strip.middle() - 7,
+    "peak {peak.with_commas()}",
   )
+  picture.label("note end", picture.figures_right(), strip.middle() + 7, "average {mean}")
   path = outline(picture, build, plot, baseline)
   picture.add("<path class='{plot.class}' d='{path}'/>")
 }

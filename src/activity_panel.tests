@@ -14,7 +14,7 @@ test "workers rise from the line that the queue hangs from" {
   expect plots.contains("<path class='busy' d='M220 104H220V40H270V72H320V104H520V72H1200V104Z'/>")
   expect plots.contains("<path class='queued' d='M220 104H320V168H520V104H1200V104Z'/>")
   expect plots.contains("<path class='blocked' d='M220 246H220V182H320V246H1200V246Z'/>")
-  expect plots.contains("peak 2, average 0.8")
+  expect plots.contains(">peak 2<") and plots.contains(">average 0.8<")
 }
 
 test "a pixel shows the average of its milliseconds" {

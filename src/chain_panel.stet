@@ -38,12 +38,8 @@ pub fn draw(edit picture: Canvas, build: Build, links: [Link]) {
   }
 
   if not others.is_empty() {
-    strip = begin_row(
-      edit picture,
-      others.size.with_noun("shorter step", "shorter steps"),
-      others,
-      "name",
-    )
+    strip =
+      begin_row(edit picture, others.size.with_noun("other step", "other steps"), others, "name")
     draw_together(edit picture, others, strip)
   }
 

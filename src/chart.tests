@@ -105,7 +105,7 @@ test "a long chain lists its longest steps, and still adds up" {
   build = build_from(rows.map(row => row[..]))
   table = chain_table(build)
   expect table[..20] == List.filled_by(20, at => copy ["s{at + 5}", "1", "{at + 5}"][..])
-  expect table[20..] == [["5 shorter steps", "4", "10"], ["total 324 ms", "24", "300"]]
+  expect table[20..] == [["5 other steps", "4", "10"], ["total 324 ms", "24", "300"]]
   expect_every_step_is_drawn(build)
 }
 
