@@ -33,6 +33,13 @@ pub fn find(build: Build) -> List<Link> {
   claim every link in result { is_faithful(build, link) }
   claim every i in 1..result.size { leads_to(build, result[i - 1], result[i]) }
 
+  // In good data, the sum isn't reached by cutting any step's time short or calling it a wait.
+  claim if every id in 0..build.steps.size { not build.is_flagged(id) } {
+    every link in result {
+      link.running() == build.steps[link.step].end - build.steps[link.step].start
+    }
+  }
+
   var links = List<Link>(), until = build.finish, step = last_to_end(build)
   loop {
     decreases step
@@ -40,6 +47,11 @@ pub fn find(build: Build) -> List<Link> {
     invariant links.sum(link => link.running()) + links.sum(link => link.queued())
       == build.finish - until
     invariant every link in links { is_faithful(build, link) }
+    invariant if every id in 0..build.steps.size { not build.is_flagged(id) } {
+      until == build.steps[step].end
+        and every link in links { link.until == build.steps[link.step].end }
+    }
+
     invariant every i in 1..links.size { leads_to(build, links[i], links[i - 1]) }
     invariant if links.last() is some(later) {
       build.blocker(later.step) == step and until == later.ready and links[0].until == build.finish
