@@ -62,6 +62,156 @@ test "bad data is flagged, and the chain still adds up" with scenarios {
   })
 }
 
+// Checks all that `chain` prints for a log with one early start.
+fn expect_flagged_chain(rows: [Str], warning: Str, report: Str) {
+  stdout =
+    "{report}\n(idle) is the part of the queueing when the step's worker was running nothing.\n"
+  expect run_command("chain -", input: "step,worker,start,end,needs\n{rows.join("\n")}\n")
+    == CommandResult { exit_code: 1, stdout, stderr: "buildwait: bad data: {warning}\n" }
+}
+
+test "a few milliseconds of skew don't turn a long step into queueing" with scenarios {
+  rows = ["compile,w1,0,600000,", "stamp,w1,600002,600004,compile", "link,w2,600001,900000,stamp"]
+  warning = `"link" started 3ms before its prerequisite "stamp" ended`
+  report = """
+    The build took 15m. This chain set its finish time (in ms):
+
+    ready at  queued  (idle)  running  worker  step
+           0       0     (0)  600,000  w1      compile
+     600,000       1     (1)        0  w1      stamp (ran 2 ms more, overlapping the next step)
+     600,001       0     (0)  299,999  w2      link (bad data: started early)
+       total       1     (1)  899,999
+
+    1 queued + 899,999 running = 900,000 ms
+    """
+  with_tool(() => expect_flagged_chain(rows, warning, report))
+}
+
+test "the chain goes through a late prerequisite, and not back to an earlier one" with scenarios {
+  rows = [
+    "configure,w2,0,4000,", "compile,w1,4010,300000,configure", "copy,w1,300005,300012,compile",
+    "test,w2,300003,420000,configure;copy",
+  ]
+  warning = `"test" started 9ms before its prerequisite "copy" ended`
+  report = """
+    The build took 7m. This chain set its finish time (in ms):
+
+    ready at  queued  (idle)  running  worker  step
+           0       0     (0)    4,000  w2      configure
+       4,000      10    (10)  295,990  w1      compile
+     300,000       3     (3)        0  w1      copy (ran 7 ms more, overlapping the next step)
+     300,003       0     (0)  119,997  w2      test (bad data: started early)
+       total      13    (13)  419,987
+
+    13 queued + 419,987 running = 420,000 ms
+    """
+  with_tool(() => expect_flagged_chain(rows, warning, report))
+}
+
+test "one early start can cut several steps short" with scenarios {
+  rows = [
+    "compile,w1,0,60000,", "stamp,w1,60001,60003,compile", "copy,w1,60004,60009,stamp",
+    "link,w2,59990,90000,copy",
+  ]
+  warning = `"link" started 19ms before its prerequisite "copy" ended`
+  report = """
+    The build took 1m 30s. This chain set its finish time (in ms):
+
+    ready at  queued  (idle)  running  worker  step
+           0       0     (0)   59,990  w1      compile (ran 10 ms more, overlapping the next step)
+      59,990       0     (0)        0  w1      stamp (ran 2 ms more, overlapping the next step)
+      59,990       0     (0)        0  w1      copy (ran 5 ms more, overlapping the next step)
+      59,990       0     (0)   30,010  w2      link (bad data: started early)
+       total       0     (0)   90,000
+
+    0 queued + 90,000 running = 90,000 ms
+    """
+  with_tool(() => expect_flagged_chain(rows, warning, report))
+}
+
+test "only the queueing that's counted can be idle" with scenarios {
+  rows = [
+    "gen,w1,0,1000,", "hog,w2,0,50000,", "stamp,w2,50020,50025,gen", "link,w3,50015,80000,stamp",
+  ]
+  warning = `"link" started 10ms before its prerequisite "stamp" ended`
+  report = """
+    The build took 1m 20s. This chain set its finish time (in ms):
+
+    ready at  queued  (idle)  running  worker  step
+           0       0     (0)    1,000  w1      gen
+       1,000  49,015    (15)        0  w2      stamp (ran 5 ms more, overlapping the next step)
+      50,015       0     (0)   29,985  w3      link (bad data: started early)
+       total  49,015    (15)   30,985
+
+    49,015 queued + 30,985 running = 80,000 ms
+    """
+  with_tool(() => expect_flagged_chain(rows, warning, report))
+}
+
+test "a step that took no time didn't run any more" with scenarios {
+  rows = [
+    "compile,w1,0,120000,",
+    "all objects,w1,120003,120003,compile",
+    "link,w2,120000,150000,all objects",
+    "publish,w1,150250,151000,link",
+  ]
+  warning = `"link" started 3ms before its prerequisite "all objects" ended`
+  report = """
+    The build took 2m 31s. This chain set its finish time (in ms):
+
+    ready at  queued  (idle)  running  worker  step
+           0       0     (0)  120,000  w1      compile
+     120,000       0     (0)        0  w1      all objects
+     120,000       0     (0)   30,000  w2      link (bad data: started early)
+     150,000     250   (250)      750  w1      publish
+       total     250   (250)  150,750
+
+    250 queued + 150,750 running = 151,000 ms
+    """
+  with_tool(() => expect_flagged_chain(rows, warning, report))
+}
+
+test "the chain goes to a prerequisite that ran later, however large the error" with scenarios {
+  rows = ["a,w1,0,10,", "late,w1,30,40,", "b,w2,20,60,a;late"]
+  warning = `"b" started 20ms before its prerequisite "late" ended`
+  report = """
+    The build took 60ms. This chain set its finish time (in ms):
+
+    ready at  queued  (idle)  running  worker  step
+           0      20    (10)        0  w1      late (ran 10 ms more, overlapping the next step)
+          20       0     (0)       40  w2      b (bad data: started early)
+       total      20    (10)       40
+
+    20 queued + 40 running = 60 ms
+    """
+  with_tool(() => expect_flagged_chain(rows, warning, report))
+}
+
+test "a step that began before the next one counts its time until then" with scenarios {
+  rows = ["compile,w1,0,600000,", "stamp,w1,600002,600004,compile", "link,w2,600003,900000,stamp"]
+  warning = `"link" started 1ms before its prerequisite "stamp" ended`
+  report = """
+    The build took 15m. This chain set its finish time (in ms):
+
+    ready at  queued  (idle)  running  worker  step
+           0       0     (0)  600,000  w1      compile
+     600,000       2     (2)        1  w1      stamp (ran 1 ms more, overlapping the next step)
+     600,003       0     (0)  299,997  w2      link (bad data: started early)
+       total       2     (2)  899,998
+
+    2 queued + 899,998 running = 900,000 ms
+    """
+  with_tool(() => expect_flagged_chain(rows, warning, report))
+}
+
+test "a prerequisite that isn't in the log is refused" with scenarios {
+  stderr = "buildwait: line 2: \"link\" needs \"cached\", which isn't in the log\n"
+  with_tool(() => {
+    expect run_command("chain -", input: "step,worker,start,end,needs\nlink,w1,0,500,cached\n")
+      == CommandResult { exit_code: 2, stderr }
+  })
+}
+
 test "chart prints the same picture that it saves" with scenarios {
   with_tool(() => {
     printed = run_command("chart good.csv --width 2000")
