@@ -19,10 +19,7 @@ test "the counts match a census of each millisecond" (sketches: Sketches) {
   for now in build.start..build.finish {
     var busy = Set<Text>(), queued = 0, blocked = 0
     for step in build.steps {
-      is_held = step.needs.any(need => {
-        build.steps[need].end > now and build.steps[need].start <= step.start
-      })
-
+      is_held = step.needs.any(need => build.steps[need].end > now)
       if step.start <= now < step.end { busy.add(step.worker) }
       if now < step.start and is_held { blocked += 1 }
       if now < step.start and not is_held { queued += 1 }

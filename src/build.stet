@@ -44,14 +44,9 @@ pub fn Build.length(self) -> Int { @finish - @start }
 // step did is bad data, and can't have held it up.
 pub fn Build.blocker(self, id: StepId) -> StepId? {
   require id < @steps.size
-  claim if result is some(blocker) {
-    @steps[id].needs.has(blocker) and @steps[blocker].start <= @steps[id].start
-  }
-
+  claim if result is some(blocker) { @steps[id].needs.has(blocker) }
   claim every need in @steps[id].needs {
-    if @steps[need].start <= @steps[id].start {
-      result is some(blocker) and @steps[need].end <= @steps[blocker].end
-    }
+    result is some(blocker) and @steps[need].end <= @steps[blocker].end
   }
 
   step = @steps[id]
@@ -76,6 +71,9 @@ pub fn Build.ready(self, id: StepId) -> Time {
   }
 
   claim if @steps[id].needs.is_empty() { result == @start }
+
+  // A step that started early never queued.
+  claim if @is_flagged(id) { result == @steps[id].start }
 
   blocker = @blocker(id) else return @start
   min(@steps[blocker].end, @steps[id].start)

@@ -33,6 +33,15 @@ pub fn find(build: Build) -> List<Link> {
   claim every link in result { is_faithful(build, link) }
   claim every i in 1..result.size { leads_to(build, result[i - 1], result[i]) }
 
+  // Even in bad data, the chain goes back to a step that has no prerequisites, and no step is said
+  // to have queued before one of its own ended.
+  claim build.steps[result[0].step].needs.is_empty()
+  claim every link in result {
+    every need in build.steps[link.step].needs {
+      if link.queued() > 0 { build.steps[need].end <= link.ready }
+    }
+  }
+
   // In good data, the sum isn't reached by cutting any step's time short or calling it a wait.
   claim if every id in 0..build.steps.size { not build.is_flagged(id) } {
     every link in result {

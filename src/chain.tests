@@ -1,4 +1,5 @@
-import ./made_up { Sketches, build_from, build_of }
+import ./build { Step }
+import ./made_up { Few, Sketches, build_from, build_of }
 
 // Describes each link as its step's name, then the time that it queued + the time that it ran.
 fn chain_of(rows: [Str]) -> Text {
@@ -53,5 +54,23 @@ test "slowing any step on the chain delays the finish by as much" (sketches: Ske
     if slower[link.step].duration == 12 { continue }
     slower[link.step].duration += 1
     expect build_of(slower, allow_bad_data: false).finish == build.finish + 1
+  }
+}
+
+// Each worker's clock is ahead by its entry in `skews`.
+test "skew adds no more to a step's queueing than the clocks differ by" (
+  sketches: Sketches,
+  skews: [Few; 4],
+) {
+  truth = build_of(sketches, allow_bad_data: false)
+  var steps = copy truth.steps
+  for id, sketch in sketches {
+    skew = skews[sketch.worker]
+    steps[id] = Step { ..steps[id], start: steps[id].start + skew, end: steps[id].end + skew }
+  }
+
+  spread = (skews.max() else 0) - (skews.min() else 0)
+  for link in find(Build(steps)) {
+    expect link.queued() <= truth.steps[link.step].start - truth.ready(link.step) + spread
   }
 }
