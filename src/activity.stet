@@ -1,5 +1,6 @@
 // Counts the busy workers and the waiting steps over time.
-import ./build { Build, Step, Time }
+import ./build { Build, Time }
+import ./chain { Link }
 
 // It includes `start` but not `end`.
 data Span { start: Time, end: Time } where start <= end
@@ -72,8 +73,8 @@ pub fn measure(build: Build) -> Activity {
   }
 }
 
-// Returns how much of a step's time in the queue its worker spent doing nothing. More workers
+// Returns how much of a link's time in the queue its worker spent doing nothing. More workers
 // wouldn't have saved that part.
-pub fn Activity.idle_while_queued(self, step: Step, ready: Time) -> Int {
-  step.start - ready - Int(@by_worker[step.worker].total(ready, step.start))
+pub fn Activity.idle_while_queued(self, build: Build, link: Link) -> Int {
+  link.queued() - Int(@by_worker[build.steps[link.step].worker].total(link.ready, link.start))
 }

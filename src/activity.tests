@@ -34,14 +34,26 @@ test "the counts match a census of each millisecond" (sketches: Sketches) {
 test "idle time matches a census of each millisecond in the queue" (sketches: Sketches) {
   build = build_of(sketches, allow_bad_data: true)
   activity = measure(build)
-  for id, step in build.steps {
+
+  // These are every step's whole time in the queue, and then the parts that the chain counts.
+  uncut = List.filled_by(build.steps.size, id => {
+    Link {
+      step: id,
+      ready: build.ready(id),
+      start: build.steps[id].start,
+      until: build.steps[id].end,
+    }
+  })
+
+  for link in uncut + chain.find(build) {
+    step = build.steps[link.step]
     var idle = 0
-    for now in build.ready(id)..step.start {
+    for now in link.ready..link.start {
       is_busy =
         build.steps.any(other => other.worker == step.worker and other.start <= now < other.end)
       if not is_busy { idle += 1 }
     }
 
-    expect activity.idle_while_queued(step, build.ready(id)) == idle
+    expect activity.idle_while_queued(build, link) == idle
   }
 }

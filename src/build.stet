@@ -40,8 +40,7 @@ pub fn Build.new(take steps: List<Step>) -> Build {
 
 pub fn Build.length(self) -> Int { @finish - @start }
 
-// Returns the prerequisite that the step waited for longest. One that hadn't even started when the
-// step did is bad data, and can't have held it up.
+// Returns the prerequisite that ended last, even if the step is recorded as starting before it.
 pub fn Build.blocker(self, id: StepId) -> StepId? {
   require id < @steps.size
   claim if result is some(blocker) { @steps[id].needs.has(blocker) }
@@ -49,9 +48,7 @@ pub fn Build.blocker(self, id: StepId) -> StepId? {
     result is some(blocker) and @steps[need].end <= @steps[blocker].end
   }
 
-  step = @steps[id]
-  begun = step.needs.filter(need => @steps[need].start <= step.start)
-  begun.max_by(need => (@steps[need].end, need))
+  @steps[id].needs.max_by(need => (@steps[need].end, need))
 }
 
 // Returns when the step stopped waiting for its prerequisites, and began to queue.

@@ -24,8 +24,8 @@ test "clock skew doesn't turn into queueing" {
   expect build.blocker(1) == 0 and build.ready(1) == 59_998
 }
 
-test "a prerequisite that ran later is flagged, and didn't hold the step up" {
+test "a prerequisite that ran later is flagged, and the step waits for it until it starts" {
   build = Build([step(0, 10), step(80, 90), step(30, 40, [0, 1])])
   expect build.unfinished_needs(2) == [1]
-  expect build.blocker(2) == 0 and build.ready(2) == 10
+  expect build.blocker(2) == 1 and build.ready(2) == 30
 }

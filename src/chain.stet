@@ -2,17 +2,24 @@
 import ./build { Build, StepId, Time }
 
 // One step's part of the chain: it queued from `ready` to `start`, and ran from then to `until`.
-// That's when the step ended, unless bad data has the next step starting sooner.
+// These are the step's own times, except that none is later than the next link's `ready`. In bad
+// data, that can cut off some or all of its running and queueing.
 pub data Link { step: StepId, ready: Time, start: Time, until: Time } where ready <= start <= until
 
 pub fn Link.queued(self) -> Int { @start - @ready }
 pub fn Link.running(self) -> Int { @until - @start }
 
-// The link has its step's own times.
+// Returns how much of its step's running time the link leaves out.
+pub fn Link.uncounted_running(self, build: Build) -> Int {
+  step = build.steps[@step]
+  step.end - step.start - @running()
+}
+
+// The link has its step's own times, as far as `until`.
 spec fn is_faithful(build: Build, link: Link) -> Bool {
   link.step < build.steps.size
-    and link.ready == build.ready(link.step)
-    and link.start == build.steps[link.step].start
+    and link.ready == min(build.ready(link.step), link.until)
+    and link.start == min(build.steps[link.step].start, link.until)
     and link.until <= build.steps[link.step].end
 }
 
@@ -52,7 +59,7 @@ pub fn find(build: Build) -> List<Link> {
   var links = List<Link>(), until = build.finish, step = last_to_end(build)
   loop {
     decreases step
-    invariant step < build.steps.size and build.steps[step].start <= until <= build.steps[step].end
+    invariant step < build.steps.size and build.start <= until <= build.steps[step].end
     invariant links.sum(link => link.running()) + links.sum(link => link.queued())
       == build.finish - until
     invariant every link in links { is_faithful(build, link) }
@@ -68,8 +75,8 @@ pub fn find(build: Build) -> List<Link> {
       until == build.finish
     }
 
-    ready = build.ready(step)
-    links.push(Link { step, ready, start: build.steps[step].start, until })
+    ready = min(build.ready(step), until)
+    links.push(Link { step, ready, start: min(build.steps[step].start, until), until })
     until = ready
     step = build.blocker(step) else break
   }

@@ -27,8 +27,17 @@ test "an overlap in bad data is counted once" {
   expect chain_of(["a,w1,0,50,", "b,w2,47,60,a"]) == "a 0+47, b 0+13"
 }
 
-test "the chain doesn't go forward to a prerequisite that ran later" {
-  expect chain_of(["a,w1,0,10,", "late,w1,30,40,", "b,w2,20,60,a;late"]) == "a 0+10, b 10+40"
+test "a prerequisite that ran later counts only what came before the step" {
+  expect chain_of(["a,w1,0,10,", "late,w1,30,40,", "b,w2,20,60,a;late"]) == "late 20+0, b 0+40"
+}
+
+test "a prerequisite that ran wholly after the step counts nothing" {
+  expect chain_of(["a,w1,30,40,", "b,w2,0,60,a"]) == "a 0+0, b 0+60"
+}
+
+test "if prerequisites tie for ending last, the chain takes the one that started later" {
+  expect chain_of(["a,w1,0,30,", "b,w2,10,30,", "c,w3,30,60,a;b"]) == "b 10+20, c 0+30"
+  expect chain_of(["a,w1,0,30,", "b,w2,10,30,", "c,w3,25,60,a;b"]) == "b 10+15, c 0+35"
 }
 
 test "the longest possible build is exact" {

@@ -8,7 +8,7 @@ import ./wording
 pub fn text(build: Build) -> Text {
   links = chain.find(build)
   load = activity.measure(build)
-  idle = links.sum(link => load.idle_while_queued(build.steps[link.step], link.ready))
+  idle = links.sum(link => load.idle_while_queued(build, link))
   queued = links.sum(link => link.queued())
   running = links.sum(link => link.running())
 
@@ -27,14 +27,15 @@ fn row(build: Build, load: Activity, link: Link) -> List<Text> {
   step = build.steps[link.step]
   var name = copy step.name
   if build.is_flagged(link.step) { name.add(" (bad data: started early)") }
-  if link.until < step.end {
-    name.add(" (ran {(step.end - link.until).with_commas()} ms more, overlapping the next step)")
+  uncounted = link.uncounted_running(build)
+  if uncounted > 0 {
+    name.add(" (ran {uncounted.with_commas()} ms more, overlapping the next step)")
   }
 
   [
     (link.ready - build.start).with_commas(),
     link.queued().with_commas(),
-    "({load.idle_while_queued(step, link.ready).with_commas()})",
+    "({load.idle_while_queued(build, link).with_commas()})",
     link.running().with_commas(),
     step.worker,
     name,
