@@ -70,7 +70,7 @@ fn draw_columns(edit picture: Canvas, class: Str, row: Strip, queued: Str, runni
 }
 
 fn draw_link(edit picture: Canvas, build: Build, link: Link, strip: Strip) {
-  tips = wording.step_details(build, link.step)
+  tips = wording.link_details(build, link)
   if link.ready > build.start {
     picture.span(
       "blocked",

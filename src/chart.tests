@@ -1,5 +1,6 @@
 import ./build_log
 import ./made_up { Sketches, build_from, build_of }
+import ./report
 import ./sample
 
 // A rectangle that has a tooltip, as it's read back from the SVG.
@@ -132,4 +133,77 @@ test "just the steps that started early are marked" (sketches: Sketches) {
   marks = panel(picture, "Steps by worker").split_text("<path class='flag'").list()[1..]
   expect marks.size == early.size and picture.contains("Bad data") == (early.size > 0)
   for at, step in early { expect marks[at].contains("<title>{step.name} on ") }
+}
+
+// The chain counts half of stamp's queueing, and none of its running.
+fn skewed_build() -> Build {
+  build_from(["compile,w1,0,5000,", "stamp,w1,5200,5210,compile", "link,w2,5100,9800,stamp"])
+}
+
+test "a step that counts nothing is listed, and highlighted at its recorded time" {
+  build = build_from(["a,w1,0,10,", "b,w1,5000,5010,", "stamp,w1,5010,5020,a", "c,w2,5,9800,stamp"])
+  expect chain_table(build)
+    == [["a", "0", "5"], ["stamp", "0", "0"], ["c", "0", "9,795"], ["total 9,800 ms", "0", "9,800"]]
+  lanes = panel(svg(build, 1400), "Steps by worker")
+  stamps = drawn(lanes, "chain-step").filter(bar => bar.tip.starts_with("stamp on w1"))
+  expect stamps.map(bar => (bar.x, bar.width)) == [(721.0, 3.0)]
+  expect drawn(lanes, "merged").is_empty() and drawn(lanes, "queued").is_empty()
+}
+
+test "queueing that's cut short is drawn as it's counted, and its tooltip has both figures" {
+  picture = svg(skewed_build(), 1400)
+  expect picture.contains("ran for 9.7s (99%) and queued for 100ms (1%).")
+  tip = """
+    stamp on w1
+    waited 5s for prerequisites, last for compile
+    queued 200ms
+    ran 10ms, from 5.2s
+    counted on the chain: queued 100ms, ran 0s
+    """
+  for heading in ["The chain", "Steps by worker"] {
+    expect drawn(panel(picture, heading), "queued").map(bar => (bar.x, bar.width, bar.tip[..]))
+      == [(720.0, 10.0, tip)]
+  }
+
+  expect drawn(picture, "chain-step").any(bar => bar.x == 740.0 and bar.tip == tip)
+}
+
+test "a flagged step's tooltip has it waiting for prerequisites until it starts" {
+  expect drawn(panel(svg(skewed_build(), 1400), "The chain"), "chain")[2].tip == """
+    link on w2
+    waited 5.1s for prerequisites, last for stamp
+    queued 0s
+    ran 4.7s, from 5.1s
+    bad data: &quot;link&quot; started 110ms before its prerequisite &quot;stamp&quot; ended
+    """
+}
+
+test "the chart's figures are the ones that the chain command prints" (sketches: Sketches) {
+  build = build_of(sketches, allow_bad_data: true)
+  picture = svg(build, 1400)
+  table = chain_table(build)
+  bars = drawn(panel(picture, "The chain"), "chain") + drawn(picture, "chain-step")
+  for line in report.text(build).lines()[3..] {
+    [label, queued, _, running, ..] = line.words().list() else panic("the table has a total")
+    (queued_time, running_time) = (duration_in(queued), duration_in(running))
+    if label == "total" {
+      expect table[table.size - 1][1..] == [queued, running]
+      expect picture.contains("ran for {running_time} (")
+      expect picture.contains("and queued for {queued_time} (")
+      break
+    }
+
+    name = line.words().list()[5]
+    expect table.all(row => row[0] != name or row[1..] == [queued, running])
+    expect bars.any(bar => bar.tip.starts_with("{name} on "))
+    for bar in bars.filter(bar => bar.tip.starts_with("{name} on ")) {
+      is_as_recorded = bar.tip.contains("\nqueued {queued_time}\nran {running_time}, from")
+      expect bar.tip.cut_text("\ncounted on the chain: ").1
+        == if is_as_recorded { none } else { "queued {queued_time}, ran {running_time}" }
+    }
+  }
+}
+
+fn duration_in(cell: Str) -> Text {
+  wording.duration(cell.replace(",", "").to_int() else panic("{cell} isn't a number"))
 }

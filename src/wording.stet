@@ -1,5 +1,6 @@
 // The words that the report and the chart share.
 import ./build { Build, StepId }
+import ./chain { Link }
 
 type Seconds = Decimal(3)
 
@@ -50,4 +51,17 @@ pub fn step_details(build: Build, id: StepId) -> List<Text> {
   lines.push("queued {duration(step.start - ready)}")
   lines.push("ran {duration(step.end - step.start)}, from {duration(step.start - build.start)}")
   lines + early_starts(build, id).map(sentence => "bad data: {sentence}")
+}
+
+// Returns the tooltip of a step on the chain, which also has the chain's figures if those differ.
+pub fn link_details(build: Build, link: Link) -> List<Text> {
+  var lines = step_details(build, link.step)
+  recorded_queueing = build.steps[link.step].start - build.ready(link.step)
+  if link.queued() < recorded_queueing or link.uncounted_running(build) > 0 {
+    lines.push(
+      "counted on the chain: queued {duration(link.queued())}, ran {duration(link.running())}"
+    )
+  }
+
+  lines
 }

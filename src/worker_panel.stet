@@ -22,10 +22,10 @@ pub fn draw(edit picture: Canvas, build: Build, links: [Link], load: Activity) {
 
   picture.grid(area)
 
-  on_chain = Set.of(links.map(link => link.step))
+  on_chain = Map.of(links, link => (link.step, link))
   all_bars = bars.arrange(build, links, layout.row_of, picture.ms_per_pixel())
   for bar in all_bars.filter(bar => not on_chain.has(bar.steps[0])) {
-    draw_bar(edit picture, build, bar, bar_strip(area, bar.row), is_on_chain: false)
+    draw_bar(edit picture, build, bar, bar_strip(area, bar.row), link: none)
   }
 
   for at, link in links {
@@ -37,7 +37,7 @@ pub fn draw(edit picture: Canvas, build: Build, links: [Link], load: Activity) {
   // These come last, and the briefest last of all, so that no longer step can cover one.
   chain_bars = all_bars.filter(bar => on_chain.has(bar.steps[0]))
   for bar in chain_bars.sorted_by(bar => bar.start - bar.end) {
-    draw_bar(edit picture, build, bar, bar_strip(area, bar.row), is_on_chain: true)
+    draw_bar(edit picture, build, bar, bar_strip(area, bar.row), link: on_chain[bar.steps[0]])
   }
 
   for id, step in build.steps {
@@ -76,11 +76,12 @@ fn draw_wait(edit picture: Canvas, build: Build, link: Link, earlier: Strip, str
   below = Strip { top: strip.top + strip.height + 1, height: queue_height }
   picture.vertical_line("handover", link.ready, earlier.middle(), below.middle())
   if link.queued() > 0 {
-    picture.span("queued", link.ready, link.start, below, wording.step_details(build, link.step))
+    picture.span("queued", link.ready, link.start, below, wording.link_details(build, link))
   }
 }
 
-fn draw_bar(edit picture: Canvas, build: Build, bar: Bar, strip: Strip, is_on_chain: Bool) {
+// `link` is the bar's part of the chain, if it has one.
+fn draw_bar(edit picture: Canvas, build: Build, bar: Bar, strip: Strip, link: Link?) {
   [id] = bar.steps else {
     tips: List<Text> = [
       "{bar.steps.size.with_commas()} tiny steps in {wording.duration(bar.end - bar.start)}",
@@ -90,12 +91,12 @@ fn draw_bar(edit picture: Canvas, build: Build, bar: Bar, strip: Strip, is_on_ch
     return picture.span("merged", bar.start, bar.end, strip, tips, min_width: 1.0)
   }
 
-  (class, min_width, name_class) = if is_on_chain {
-    ("chain-step", 3.0, "light")
+  (class, min_width, name_class, tips) = if link is some(counted) {
+    ("chain-step", 3.0, "light", wording.link_details(build, counted))
   } else {
-    ("step", 1.5, "")
+    ("step", 1.5, "", wording.step_details(build, id))
   }
 
-  picture.span(class, bar.start, bar.end, strip, wording.step_details(build, id), min_width)
+  picture.span(class, bar.start, bar.end, strip, tips, min_width)
   picture.span_name(name_class, bar.start, bar.end, strip, build.steps[id].name)
 }
