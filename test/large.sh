@@ -2,12 +2,21 @@
 # Runs the sample, and logs far larger than the spec's, through the built program.
 set -eu
 
-# Checks that both commands accept the log, that the chain adds up, and that the SVG is valid XML.
+exits_with() {
+  expected_code=$1
+  shift
+  code=0
+  "$PROGRAM" "$@" || code=$?
+  [ "$code" = "$expected_code" ] || { echo "$*: exit code $code, not $expected_code" >&2; exit 1; }
+}
+
+# Checks that both commands exit with $3, or else 0, that the chain adds up, and that the SVG is
+# valid XML.
 check() {
-  "$PROGRAM" chain "$1" > chain.txt
+  exits_with "${3:-0}" chain "$1" > chain.txt
   grep -qF " = $2 ms" chain.txt || { echo "$1: expected $2 ms: $(tail -n 2 chain.txt)"; exit 1; }
   tr -d , < chain.txt | awk '/ queued \+ / { adds_up = $1 + $4 == $7 } END { exit !adds_up }'
-  "$PROGRAM" chart "$1" -o chart.svg
+  exits_with "${3:-0}" chart "$1" -o chart.svg
   python3 -c 'import xml.etree.ElementTree as tree; tree.parse("chart.svg")'
 }
 
@@ -37,6 +46,12 @@ awk 'BEGIN {
 }' > deep.csv
 check deep.csv 2,399,992
 expect_count "class='chain-step'" 50000
+
+# The same chain, and a step that needs it all but is recorded as starting before most of it.
+{ cat deep.csv; echo 'link,w8,1000,2400000,s49999'; } > skewed.csv
+check skewed.csv 2,400,000 1
+grep -qxF '160 queued + 2,399,840 running = 2,400,000 ms' chain.txt
+expect_count "class='chain-step'" 50001
 
 # Names that XML can't hold as they are.
 printf 'step,worker,start,end,needs\n<a>&\001\357\277\277,]]>,0,5,\n' > odd.csv
