@@ -25,8 +25,18 @@ Times are all whole milliseconds, from any zero, or all RFC 3339 timestamps. `ne
 step's prerequisites, with semicolons between them.
 
 A step **waits for prerequisites** from the build's start until the last of them ends. It's then
-ready, and **queues** until it starts **running**. The chain is traced backward from the step that
-ended last, each time to the prerequisite that ended last.
+ready, and **queues** until it starts **running**. The build starts when its first step does. The
+chain is traced backward from the step that ended last, each time to the prerequisite that ended
+last.
+
+If workers' clocks differ, a step can be recorded as starting before a prerequisite ended. It's
+flagged as bad data, and is ready when it starts. The chain still goes through that prerequisite,
+but each step counts only the queueing and running that lie before the next one's "ready at". The
+running time that's left out is shown as "ran N ms more".
+
+**A log can't tell clock skew from a wrong prerequisite,** so this applies however large the error
+is. A wrong prerequisite can send the chain through steps that never held the build up. Each flag
+says how early its step was, so check any that's more than your clocks could be off by.
 
 | Exit code | Meaning |
 |-|-|
@@ -38,11 +48,13 @@ ended last, each time to the prerequisite that ended last.
 ## What's proved
 These hold for any steps, once they've been read from the log.
 - The chain's running and queued times add up to the build's length, from its first start to its
-  last end, with no gap or overlap. If there's no bad data, each step's whole running time counts.
-- The chain ends with a step that ended last. Each step on it follows the prerequisite that ended
-  last, leaving out any that started after it did.
-- No wait is negative. A step that isn't flagged is ready just when its last prerequisite ends, or
-  when the build begins if it has none.
+  last end, with no gap or overlap. Each step counts just its queueing and running before the next
+  one's "ready at". If there's no bad data, that's its whole running time.
+- The chain ends with a step that ended last. Even in bad data, it follows the prerequisite that
+  ended last, back to a step that has none, and counts no time before a step's last prerequisite
+  ends as that step's queueing.
+- No wait is negative. A flagged step is ready when it starts. Any other is ready just when its last
+  prerequisite ends, or when the build begins if it has none.
 - Merging puts every step in exactly one bar. A step on the chain, or a flagged one, is alone in its
   bar.
 - A step is flagged if, and only if, it starts before one of its prerequisites ends.
@@ -50,7 +62,8 @@ These hold for any steps, once they've been read from the log.
 ## What's only tested
 - Reading the log, and the messages and exit codes.
 - Turning those results into SVG and text, including that each of the chain's bars and each flag is
-  drawn, and that the printed totals are the chain's.
+  drawn, that the printed totals are the chain's, and that the chart's figures agree with `chain`.
+- That skewed clocks add no more to a chain step's queueing than they differ by.
 - The lanes, and which of the other steps are merged.
 - The counts of busy workers, waiting steps and idle time, which are compared with a census of each
   millisecond.
