@@ -126,6 +126,17 @@ test "a flood of bad data is counted" {
   expect picture.contains(">Bad data: 8 steps started") and picture.contains(">and 3 more<")
 }
 
+test "the first five cases are named, even if they're all one step's" {
+  rows = List.filled_by(6, n => "s{n},w{n},{n},{100 + n},") + ["b,w,90,200,s0;s1;s2;s3;s4;s5"]
+  picture = svg(build_from(rows.map(row => row[..])), 1400)
+  expect picture.contains(">Bad data: 1 step started") and picture.contains(">and 1 more<")
+  for n in 0..6 {
+    sentence = "&quot;b&quot; started {10 + n}ms before its prerequisite &quot;s{n}&quot; ended"
+    expect picture.contains(">{sentence}<") == (n < 5)
+    expect drawn(picture, "chain-step").any(bar => bar.tip.contains("\nbad data: {sentence}"))
+  }
+}
+
 test "just the steps that started early are marked" (sketches: Sketches) {
   build = build_of(sketches, allow_bad_data: true)
   early = build.steps.filter(step => step.needs.any(need => step.start < build.steps[need].end))

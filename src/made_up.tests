@@ -42,3 +42,14 @@ pub fn build_from(rows: [Str]) -> Build {
     panic("the test's log is unusable: {e.message}")
   }
 }
+
+// Writes the log that a build could have come from. Its names mustn't need quotes.
+pub fn log_of(build: Build) -> Text {
+  var log = "step,worker,start,end,needs\n"
+  for step in build.steps {
+    needs = step.needs.map(need => build.steps[need].name).join(";")
+    log.add("{step.name},{step.worker},{step.start},{step.end},{needs}\n")
+  }
+
+  log
+}

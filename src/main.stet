@@ -66,9 +66,16 @@ fn complain(exit_code: u8, message: Str) -> u8 {
 
 // Returns the exit code.
 fn flag_bad_data(build: Build) -> u8 {
+  claim result == if any id in 0..build.steps.size { build.is_flagged(id) } { 1 } else { 0 }
+
   var exit_code: u8 = 0
   for id in 0..build.steps.size {
-    for sentence in wording.early_starts(build, id) {
+    invariant exit_code == if any earlier in 0..id { build.is_flagged(earlier) } { 1 } else { 0 }
+
+    spec before = exit_code
+    for at, sentence in wording.early_starts(build, id) {
+      invariant exit_code == if at > 0 { 1 } else { before }
+
       exit_code = complain(exit_bad_data, "bad data: {sentence}")
     }
   }

@@ -1,5 +1,6 @@
 // These tests run the real main on a simulated machine.
 import server/scenarios { CommandResult, read_file, run_command, start_command }
+import ./made_up { Sketches, build_of, log_of }
 
 const good_log = """
   step,worker,start,end,needs
@@ -59,6 +60,49 @@ test "bad data is flagged, and the chain still adds up" with scenarios {
   with_tool(() => {
     expect run_command("chain skewed.csv")
       == CommandResult { exit_code: 1, stdout, stderr: skew_warning }
+  })
+}
+
+test "each prerequisite that a step didn't wait for is named" with scenarios {
+  input = """
+    step,worker,start,end,needs
+    a,w1,0,50,
+    b,w2,1,40,
+    done,w3,2,30,
+    link,w3,30,90,a;b;done
+    docs,w4,35,36,b
+    """
+  stderr = """
+    buildwait: bad data: "link" started 20ms before its prerequisite "a" ended
+    buildwait: bad data: "link" started 10ms before its prerequisite "b" ended
+    buildwait: bad data: "docs" started 5ms before its prerequisite "b" ended
+
+    """
+  with_tool(() => {
+    outcome = run_command(each("chain -", "chart -"), input)
+    expect outcome.exit_code == 1 and outcome.stderr == stderr
+  })
+}
+
+test "standard error lists every case of bad data, and nothing else" (sketches: Sketches)
+    with scenarios {
+  build = build_of(sketches, allow_bad_data: true)
+  var cases = List<Text>()
+  for step in build.steps {
+    for need in step.needs.map(id => build.steps[id]).filter(need => step.start < need.end) {
+      early = wording.duration(need.end - step.start)
+      cases.push(
+        "buildwait: bad data: \"{step.name}\" started {early} before its prerequisite \"{need.name}\" ended"
+      )
+    }
+  }
+
+  with_tool(() => {
+    for command in ["chain -", "chart -"] {
+      outcome = run_command(command, input: log_of(build))
+      expect outcome.stderr.lines().map(line => copy line).sorted() == cases.sorted()
+      expect outcome.exit_code == if cases.is_empty() { 0 } else { 1 }
+    }
   })
 }
 

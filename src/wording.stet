@@ -23,6 +23,10 @@ expect [0, 7, 1000, 1050, 60_000, 60_001, 2_403_120, 3_600_000, 3_659_999].map(m
 
 // Returns a sentence for each prerequisite that the step didn't wait for.
 pub fn early_starts(build: Build, id: StepId) -> List<Text> {
+  require id < build.steps.size
+  claim result.size
+    == build.steps[id].needs.count(need => build.steps[id].start < build.steps[need].end)
+
   step = build.steps[id]
   build.unfinished_needs(id).map(need => {
     early = duration(build.steps[need].end - step.start)

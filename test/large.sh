@@ -53,6 +53,17 @@ check skewed.csv 2,400,000 1
 grep -qxF '160 queued + 2,399,840 running = 2,400,000 ms' chain.txt
 expect_count "class='chain-step'" 50001
 
+# A step that started before 50,000 of its prerequisites ended, which are all listed.
+awk 'BEGIN {
+  print "step,worker,start,end,needs"
+  for (n = 0; n < 50000; n++) printf "s%d,w%d,%d,%d,\n", n, n % 8, n, n + 1
+  printf "early,w8,0,1,"
+  for (n = 0; n < 50000; n++) printf "s%d;", n
+  print ""
+}' > early.csv
+exits_with 1 chain early.csv > chain.txt 2> cases.txt
+[ "$(sort -u cases.txt | grep -c 'bad data: "early" started')" = 50000 ]
+
 # Names that XML can't hold as they are.
 printf 'step,worker,start,end,needs\n<a>&\001\357\277\277,]]>,0,5,\n' > odd.csv
 check odd.csv 5
