@@ -11,11 +11,28 @@ const max_listed = 20
 const row_height = 18
 const column_width = 92
 
+// Returns the positions of the links that get a row each, and then those of the others.
+fn pick_longest(links: [Link]) -> (List<Int>, List<Int>) {
+  claim is_permutation(result.0 + result.1, range_list(0, links.size))
+  claim result.0.size == min(links.size, 20)
+
+  // A step that held the build up for longer is never the one that's left out.
+  claim every listed in result.0 {
+    every other in result.1 {
+      links[other].queued() + links[other].running()
+        <= links[listed].queued() + links[listed].running()
+    }
+  }
+
+  var longest = List.filled_by(links.size, at => at)
+  longest.sort_by(at => links[at].ready - links[at].until)
+  others = longest.split_off(min(links.size, max_listed))
+  (longest, others)
+}
+
 pub fn draw(edit picture: Canvas, build: Build, links: [Link]) {
-  var by_length = List.filled_by(links.size, at => at)
-  by_length.sort_by(at => links[at].ready - links[at].until)
-  longest = by_length.first_items(max_listed)
-  others = by_length[longest.size..].map(at => links[at])
+  (longest, unlisted) = pick_longest(links)
+  others = unlisted.map(at => links[at])
 
   picture.heading("The chain that set the finish time")
   draw_columns(

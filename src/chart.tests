@@ -1,5 +1,6 @@
+import ./build { Time }
 import ./build_log
-import ./made_up { Sketches, build_from, build_of }
+import ./made_up { Brief, Sketch, Sketches, build_from, build_of }
 import ./report
 import ./sample
 
@@ -108,6 +109,124 @@ test "a long chain lists its longest steps, and still adds up" {
   expect table[..20] == List.filled_by(20, at => copy ["s{at + 5}", "1", "{at + 5}"][..])
   expect table[20..] == [["5 other steps", "4", "10"], ["total 324 ms", "24", "300"]]
   expect_every_step_is_drawn(build)
+}
+
+test "a tiny step that queued for minutes is among the longest" {
+  var rows: List<Text> = ["s0,w,0,1000,"]
+  for n in 1..25 { rows.push("s{n},w,{n * 1000},{n * 1000 + 1000},s{n - 1}") }
+  rows.push("stamp,w,325000,325002,s24")
+  table = chain_table(build_from(rows.map(row => row[..])))
+  expect table[19..21] == [["stamp", "300,000", "2"], ["6 other steps", "0", "6,000"]]
+}
+
+test "the waterfall's bar ends where the chain stops counting, and the lane's where the step did" {
+  picture = svg(build_from(["a,w1,0,5000,", "b,w2,3000,9800,a"]), 1400)
+  expect drawn(panel(picture, "The chain"), "chain").map(bar => (bar.x, bar.width))
+    == [(220.0, 300.0), (520.0, 680.0)]
+  expect drawn(picture, "chain-step").map(bar => (bar.x, bar.width))
+    == [(520.0, 680.0), (220.0, 500.0)]
+}
+
+// Where a time belongs in a chart that's 1400 pixels wide.
+fn x_of(build: Build, time: Int) -> F64 {
+  220.0 + F64((time - build.start) * 980) / F64(max(build.finish - build.start, 1))
+}
+
+// The SVG's numbers are rounded to two places.
+fn is_near(written: F64, exact: F64) -> Bool { (written - exact).abs() <= 0.00501 }
+
+fn Drawn.spans(self, build: Build, from: Int, to: Int, min_width: F64 = 0.0) -> Bool {
+  is_near(@x, x_of(build, from))
+    and is_near(@width, max(x_of(build, to) - x_of(build, from), min_width))
+}
+
+// Checks that a shape, which is written as M left top H right … Z for each span, has just these.
+fn expect_shape(build: Build, element: Str, times: [(Time, Time)]) {
+  pieces = element.cut('\'').0.split('M').list()[1..]
+  spans = times.filter(((from, to)) => from < to)
+  expect pieces.size == spans.size
+  for (from, to) in spans {
+    expect pieces.any(piece => {
+      left = piece.cut(' ').0.to_float() else panic("{piece} has no left edge")
+      right = piece.cut('v').0.cut('H').1?.to_float() else panic("{piece} has no right edge")
+      is_near(left, x_of(build, from)) and is_near(right, x_of(build, to))
+    })
+  }
+}
+
+fn expect_waterfall_shows_the_chain(build: Build) {
+  links = chain.find(build)
+  waterfall = panel(svg(build, 1400), "The chain")
+  table = chain_table(build)
+
+  // A link has its own row unless 20 others are longer, or as long and earlier.
+  var listed = List<Link>(), others = List<Link>()
+  lengths = links.map(link => link.queued() + link.running())
+  for at, link in links {
+    ahead = lengths.count(length => length > lengths[at])
+      + lengths[..at].count(length => length == lengths[at])
+    if ahead < 20 { listed.push(link) } else { others.push(link) }
+  }
+
+  running = drawn(waterfall, "chain")
+  expect running.size == listed.size
+  for at, link in listed {
+    name = build.steps[link.step].name
+    expect table[at] == [name, link.queued().with_commas(), link.running().with_commas()]
+    expect running[at].tip.starts_with("{name} on ")
+    expect running[at].spans(build, link.start, link.until, min_width: 2.0)
+    for (class, from, to) in [
+      ("blocked", build.start, link.ready),
+      ("queued", link.ready, link.start),
+    ] {
+      bars = drawn(waterfall, class).filter(bar => bar.tip == running[at].tip)
+      expect bars.size == Int(from < to) and bars.all(bar => bar.spans(build, from, to))
+    }
+  }
+
+  flags = waterfall.split_text("<path class='flag' d='M").list()[1..]
+  flagged = listed.filter(link => build.is_flagged(link.step))
+  expect flags.size == flagged.size
+  for at, link in flagged {
+    expect flags[at].cut(' ').0.to_float() is some(x) and is_near(x, x_of(build, link.start))
+  }
+
+  shared_rows = if others.is_empty() { [links][..] } else { [others, links][..] }
+  expect table.size == listed.size + shared_rows.size
+  for at, row in shared_rows {
+    expect table[listed.size + at][1..] == [
+      row.sum(link => link.queued()).with_commas(),
+      row.sum(link => link.running()).with_commas(),
+    ]
+    queued_shape = waterfall.split_text("<path class='queued' d='").list()[at + 1]
+    running_shape = waterfall.split_text("<path class='chain' d='").list()[at + 1]
+    expect_shape(build, queued_shape, row.map(link => (link.ready, link.start)))
+    expect_shape(build, running_shape, row.map(link => (link.start, link.until)))
+  }
+}
+
+test "the waterfall draws just what the chain counts" (sketches: Sketches) {
+  expect_waterfall_shows_the_chain(build_of(sketches, allow_bad_data: true))
+}
+
+// Each step needs the one before. Any that's at `skewed_at` doesn't wait for it.
+test "so it does for a chain that's too long to list" (
+  times: [(Brief, Brief); 19],
+  more_times: List<(Brief, Brief)>,
+  skewed_at: Brief?,
+) {
+  var sketches = List<Sketch>()
+  for at, (delay, duration) in times[..] + more_times {
+    sketches.push(Sketch {
+      worker: 0,
+      delay,
+      duration,
+      needs_back: [0],
+      is_skewed: skewed_at == at,
+    })
+  }
+
+  expect_waterfall_shows_the_chain(build_of(sketches, allow_bad_data: true))
 }
 
 test "bad data is named at the top, and marked where the step starts" {
