@@ -1,4 +1,5 @@
 import random
+import ./made_up { Brief, Few }
 
 const header = "step,worker,start,end,needs\n"
 
@@ -37,6 +38,8 @@ test "a log that can't be charted is refused, with the line at fault" {
   expect refusal(header) == "the log has no steps"
   expect refusal("") == `the header has no "step" column`
   expect refusal("step,worker,start,end\na,w,0,1") == `the header has no "needs" column`
+  expect refusal("step,worker,start,end,needs,Needs\na,w,0,1,,")
+    == "line 1: two columns have the same name"
   expect refusal(header + "a,w,0,1")
     == "line 2: a row has a different number of cells than the header"
   expect refusal(header + " ,w,0,1,") == "line 2: the step has no name"
@@ -73,4 +76,129 @@ test "a damaged log is read or refused, and never panics" (position: u16, new_by
   index = Int(position) % log.size
   if new_byte is some(byte) { log[index] = byte } else { log.truncate(index) }
   _ = parse(log) catch Unusable(_) { return }
+}
+
+// Some of these differ only in case, begin with another, or need quotes.
+const odd_names: List<Text> = [
+  "b", "B", "b b", "a,b", "say \"b\"", "é", "two\nlines", "#1", "10", "9", "ba", "step", "a",
+]
+
+// A row, whose name is the one at its position in `odd_names`. Its `needs` are positions too.
+data Entry { worker: Few, start: Few, duration: Few, needs: List<Brief> }
+type Entries = List<Entry> where 1 <= it.size <= 13
+
+// Ways of writing a log that make no difference to what it says. `seed` shuffles the rows, the
+// columns and each row's prerequisites.
+data Layout { seed: u64, is_padded: Bool, has_crlf: Bool, has_timestamps: Bool }
+
+// Keeps just the needs that point to an earlier entry, though it may have run later.
+fn without_cycles(take entries: Entries) -> Entries {
+  for at in 0..entries.size {
+    entries[at].needs = if at == 0 { [] } else { entries[at].needs.map(need => need % at) }
+  }
+
+  entries
+}
+
+fn written(entries: Entries, layout: Layout) -> Text {
+  var rng = random.new(layout.seed), order = [0, 1, 2, 3, 4, 5]
+  var rows = List<List<Text>>()
+  pad = if layout.is_padded { " " } else { "" }
+  for at, entry in entries {
+    var needs: List<Text> = entry.needs.map(need => "{pad}{odd_names[need]}{pad}")
+    rng.shuffle(edit needs)
+    times: List<Text> = [entry.start, entry.start + entry.duration].map(ms => {
+      if layout.has_timestamps { "1970-01-01T01:00:00.00{ms}9+01:00" } else { "{ms}" }
+    })
+
+    rows.push([odd_names[at], "w {entry.worker}", times[0], times[1], needs.join(";"), "b;a"])
+  }
+
+  rng.shuffle(edit rows)
+  rng.shuffle(edit order)
+  rows.insert(0, ["Step", "worker", "START", "end", "needs", "notes"])
+  var writer = csv.Writer.for_programs(',', line_ending: if layout.has_crlf { :crlf } else { :lf })
+  for row in rows {
+    writer.write_row(order.map(column => "{pad}{row[column]}{pad}"))
+  }
+
+  writer.take_text()
+}
+
+test "the steps are the log's rows, with all of their prerequisites" (
+  any_entries: Entries,
+  layout: Layout,
+) {
+  entries = without_cycles(any_entries)
+  steps = parse(written(entries, layout)).steps
+  expect steps.size == entries.size
+  for at, entry in entries {
+    step =
+      steps.first_where(each_step => each_step.name == odd_names[at]) else panic("a row is lost")
+    expect step.worker == "w {entry.worker}"
+    expect (step.start, step.end) == (entry.start, entry.start + entry.duration)
+    expect step.needs.map(need => steps[need].name).sorted()
+      == Set.of(entry.needs.map(need => odd_names[need])).keys().sorted()
+  }
+}
+
+// Every command's output is made from the steps alone, so it can't differ either.
+test "any log reads the same, whatever the order of its rows" (
+  any_entries: Entries,
+  one: Layout,
+  another: Layout,
+) {
+  entries = without_cycles(any_entries)
+  expect parse(written(entries, one)).steps == parse(written(entries, another)).steps
+}
+
+// An entry can run once all that it needs have. Any that never can are in a cycle, or behind one.
+fn can_all_run(entries: Entries) -> Bool {
+  var has_run = List.filled(entries.size, false)
+  for _ in entries {
+    for at, entry in entries { has_run[at] = entry.needs.all(need => has_run[need]) }
+  }
+
+  has_run.all(it_has => it_has)
+}
+
+test "a log is refused just when it has a cycle, and the message gives a real one" (
+  any_entries: Entries,
+  extra_needs: [(Brief, Brief); 2],
+  layout: Layout,
+) {
+  var entries = without_cycles(any_entries)
+  for (from, to) in extra_needs {
+    size = entries.size
+    entries[from % size].needs.push(to % size)
+  }
+
+  message = refusal(written(entries, layout))
+  if can_all_run(entries) {
+    expect message == "accepted"
+    return
+  }
+
+  listing = message.cut_text(": the prerequisites form a cycle: ").1 else panic("it was {message}")
+  cycle = listing.split_text(" needs ").map(quoted => {
+    odd_names.find_where(name => "\"{name}\"" == quoted) else panic("{quoted} isn't a step")
+  })
+
+  expect cycle.size > 1 and cycle.first() == cycle.last()
+  for at in 1..cycle.size {
+    expect entries[cycle[at - 1]].needs.any(need => need == cycle[at])
+  }
+}
+
+test "an unknown prerequisite is refused, wherever it is" (
+  any_entries: Entries,
+  position: Brief,
+  layout: Layout,
+) {
+  var entries = without_cycles(any_entries)
+  if entries.size == odd_names.size { return }
+  (at, unknown) = (position % entries.size, entries.size)
+  entries[at].needs.push(unknown)
+  expect refusal(written(entries, layout))
+    .ends_with(": \"{odd_names[at]}\" needs \"{odd_names[unknown]}\", which isn't in the log")
 }
