@@ -17,7 +17,44 @@ data Row { line: Int, name: Text, worker: Text, start: Time, end: Time, needs: L
 
 pub fn parse(log: [u8]) -> Build {
   text = log.utf8() else fail Unusable { message: "the log isn't UTF-8 text" }
-  var rows = read_rows(text) catch csv.ParseError(e) { fail at_line(e.line, "{e.kind.message()}") }
+  rows = read_rows(text) catch csv.ParseError(e) { fail at_line(e.line, "{e.kind.message()}") }
+  to_build(rows)
+}
+
+// The step has the row's name, worker and times, and the prerequisites that the row names.
+spec fn is_from(steps: [Step], step: Step, row: Row) -> Bool {
+  step.name == row.name
+    and step.worker == row.worker
+    and step.start == row.start
+    and step.end == row.end
+    and step.needs.size == row.needs.size
+    and every at, need in step.needs { need < steps.size and steps[need].name == row.needs[at] }
+}
+
+spec fn has_no_repeats(rows: [Row]) -> Bool {
+  every at in 0..rows.size {
+    every earlier in 0..at { rows[earlier].name != rows[at].name }
+  }
+}
+
+fn to_build(take rows: List<Row>) -> Build {
+  // A name stands for just one step.
+  claim if succeeds { has_no_repeats(old rows) }
+
+  // No row is lost or made up.
+  claim if succeeds { result.steps.size == (old rows).size }
+  claim if succeeds {
+    every row in old rows {
+      any step in result.steps { is_from(result.steps, step, row) }
+    }
+  }
+
+  claim if succeeds {
+    every step in result.steps {
+      any row in old rows { is_from(result.steps, step, row) }
+    }
+  }
+
   if rows.is_empty() { fail Unusable { message: "the log has no steps" } }
 
   // Ties are broken by a step's position, which mustn't depend on the order of the rows.
@@ -97,10 +134,23 @@ fn split_needs(text: Str) -> List<Text> {
   names
 }
 
+spec fn are_needs_of(rows: [Row], needs: [List<Int>]) -> Bool {
+  needs.size == rows.size and every position, row in rows {
+    needs[position].size == row.needs.size and every at, need in needs[position] {
+      0 <= need < rows.size and rows[need].name == row.needs[at]
+    }
+  }
+}
+
 // Returns the positions of each row's prerequisites.
 fn find_needs(rows: [Row]) -> List<List<Int>> {
+  claim if succeeds { are_needs_of(rows, result) and has_no_repeats(rows) }
+
   var positions = Map<Text, Int>()
   for position, row in rows {
+    invariant every name, at in positions { 0 <= at < position and rows[at].name == name }
+    invariant every earlier in 0..position { positions.get(rows[earlier].name) == earlier }
+
     if positions.get(row.name) is some(other) {
       lines = [row.line, rows[other].line].sorted()
       fail at_line(lines[1], "\"{row.name}\" is already on line {lines[0]}")
@@ -116,13 +166,37 @@ fn find_needs(rows: [Row]) -> List<List<Int>> {
 }
 
 fn in_dependency_order(rows: [Row], needs: [List<Int>]) -> List<Step> {
+  proved require are_needs_of(rows, needs)
+  claim if succeeds { result.size == rows.size }
+  claim if succeeds {
+    every row in rows {
+      any step in result { is_from(result, step, row) }
+    }
+  }
+
+  claim if succeeds {
+    every step in result {
+      any row in rows { is_from(result, step, row) }
+    }
+  }
+
   order = graph.Graph.of_lists(needs).reverse_toposort() catch cycle {
     fail describe_cycle(rows, cycle)
   }
 
   var ids: List<StepId> = List.filled(rows.size, 0)
-  for id, position in order { ids[position] = id }
-  order.map(position => {
+  for id, position in order {
+    invariant ids.size == rows.size
+    invariant every earlier in order[..id] { ids[earlier] < id and order[ids[earlier]] == earlier }
+
+    ids[position] = id
+  }
+
+  prove every position in 0..rows.size {
+    ids[position] < order.size and order[ids[position]] == position
+  }
+
+  steps = order.map(position => {
     row = rows[position]
     Step {
       name: row.name,
@@ -132,6 +206,10 @@ fn in_dependency_order(rows: [Row], needs: [List<Int>]) -> List<Step> {
       needs: needs[position].map(need => ids[need]),
     }
   })
+
+  prove every id, step in steps { is_from(steps, step, rows[order[id]]) }
+  prove every position, row in rows { is_from(steps, steps[ids[position]], row) }
+  steps
 }
 
 fn describe_cycle(rows: [Row], cycle: graph.Cycle) -> Unusable {
