@@ -190,6 +190,17 @@ test "a log is refused just when it has a cycle, and the message gives a real on
   }
 }
 
+test "a long cycle is given in full" {
+  size = each(1..=13)
+  entries = List.filled_by(size, at => {
+    Entry { worker: 0, start: Int(at > 0), duration: 0, needs: [(at + 1) % size] }
+  })
+
+  layout = Layout { seed: 0, is_padded: false, has_crlf: false, has_timestamps: false }
+  listing = odd_names[..size].map(name => "\"{name}\" needs ").join("")
+  expect refusal(written(entries, layout)).ends_with("form a cycle: {listing}\"b\"")
+}
+
 test "an unknown prerequisite is refused, wherever it is" (
   any_entries: Entries,
   position: Brief,
