@@ -15,7 +15,8 @@ None.
 - A log is refused if it has no steps, a blank or repeated step name, a blank worker, a semicolon in a step's name, a step that ends before it starts, a prerequisite that isn't in the log, or a cycle of prerequisites.
 - Columns are found by name, in any order or case, and other columns are ignored. Spaces around a cell or a prerequisite's name are dropped.
 - A time in milliseconds has at most 15 digits. A timestamp loses whatever is finer than a millisecond.
-- The order of the rows never changes the output. If steps tie for ending last, in good data the chain takes the one that started later, so a step that takes no time can be on it.
+- The order of the rows never changes the output. If steps tie for ending last, in the build or among a step's prerequisites, in good data the chain takes the one that started later, so a step that takes no time can be on it.
+- In any data, such a tie goes to the later step in this order: by start, end and name, with each step's prerequisites moved ahead of it.
 - The chain follows prerequisites alone, and never the step that held a worker.
 - A step on the chain that counts nothing is still listed, highlighted and unmerged, at its recorded time in its lane.
 - In `chain`, "ready at" is never later than the next step's, (idle) covers only counted queueing, and "ran N ms more" is left out at 0.

@@ -40,12 +40,24 @@ pub fn Build.new(take steps: List<Step>) -> Build {
 
 pub fn Build.length(self) -> Int { @finish - @start }
 
+// The reader puts good data in this order.
+pub spec fn Build.is_in_order_of_start(self) -> Bool {
+  every later in 0..@steps.size {
+    every earlier in 0..later { @steps[earlier].start <= @steps[later].start }
+  }
+}
+
 // Returns the prerequisite that ended last, even if the step is recorded as starting before it.
 pub fn Build.blocker(self, id: StepId) -> StepId? {
   require id < @steps.size
   claim if result is some(blocker) { @steps[id].needs.has(blocker) }
   claim every need in @steps[id].needs {
     result is some(blocker) and @steps[need].end <= @steps[blocker].end
+  }
+
+  // A tie goes to the later step.
+  claim every need in @steps[id].needs {
+    if result is some(blocker) and @steps[need].end == @steps[blocker].end { need <= blocker }
   }
 
   @steps[id].needs.max_by(need => (@steps[need].end, need))

@@ -49,6 +49,31 @@ pub fn find(build: Build) -> List<Link> {
     }
   }
 
+  // A tie for ending last goes to the later step, so a final step that takes no time isn't left off
+  // in favor of one that it needs.
+  claim result.last() is some(last) and every id, step in build.steps {
+    if step.end == build.finish { id <= last.step and not step.needs.has(last.step) }
+  }
+
+  // If the steps are in order of start, then either kind of tie goes to one that started last.
+  claim if build.is_in_order_of_start() {
+    every step in build.steps {
+      if step.end == build.finish {
+        step.start <= build.steps[result[result.size - 1].step].start
+      }
+    }
+  }
+
+  claim if build.is_in_order_of_start() {
+    every i in 1..result.size {
+      every need in build.steps[result[i].step].needs {
+        if build.steps[need].end == build.steps[result[i - 1].step].end {
+          build.steps[need].start <= build.steps[result[i - 1].step].start
+        }
+      }
+    }
+  }
+
   // In good data, the sum isn't reached by cutting any step's time short or calling it a wait.
   claim if every id in 0..build.steps.size { not build.is_flagged(id) } {
     every link in result {
@@ -75,6 +100,8 @@ pub fn find(build: Build) -> List<Link> {
       until == build.finish
     }
 
+    invariant (links.first()?.step else step) == last_to_end(build)
+
     ready = min(build.ready(step), until)
     links.push(Link { step, ready, start: min(build.steps[step].start, until), until })
     until = ready
@@ -87,6 +114,9 @@ pub fn find(build: Build) -> List<Link> {
 // On a tie this is the later step, so that a final step that takes no time is on the chain.
 fn last_to_end(build: Build) -> StepId {
   claim result < build.steps.size and build.steps[result].end == build.finish
+  claim every id, step in build.steps {
+    if step.end == build.finish { id <= result }
+  }
 
   build.steps.find_last_where(step => step.end == build.finish)
     else panic("some step ends at the finish")

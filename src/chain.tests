@@ -1,5 +1,6 @@
 import ./build { Step }
-import ./made_up { Few, Sketches, build_from, build_of }
+import ./build_log
+import ./made_up { Few, Sketches, build_from, build_of, log_of }
 
 // Describes each link as its step's name, then the time that it queued + the time that it ran.
 fn chain_of(rows: [Str]) -> Text {
@@ -38,6 +39,32 @@ test "a prerequisite that ran wholly after the step counts nothing" {
 test "if prerequisites tie for ending last, the chain takes the one that started later" {
   expect chain_of(["a,w1,0,30,", "b,w2,10,30,", "c,w3,30,60,a;b"]) == "b 10+20, c 0+30"
   expect chain_of(["a,w1,0,30,", "b,w2,10,30,", "c,w3,25,60,a;b"]) == "b 10+15, c 0+35"
+}
+
+test "if steps tie for ending last, the chain takes the one that started later" {
+  expect chain_of(["late,w1,10,30,", "soon,w2,0,30,"]) == "late 10+20"
+}
+
+test "if they started together too, it takes the one whose name sorts last" {
+  expect chain_of(["b,w1,0,30,", "a,w2,0,30,"]) == "b 0+30"
+  expect chain_of(["b,w1,0,30,", "a,w2,0,30,", "c,w3,30,60,b;a"]) == "b 0+30, c 0+30"
+}
+
+test "in bad data, a step still wins a tie with one that it needs" {
+  expect chain_of(["a,w1,10,30,", "b,w2,0,30,a"]) == "a 0+0, b 0+30"
+}
+
+// The claims on ties suppose that the steps are in order of start, and this is what checks it.
+test "in a log of good data, every tie goes to a step that started last" (sketches: Sketches) {
+  build = build_log.parse(log_of(build_of(sketches, allow_bad_data: false)))
+  expect build.steps.map(step => step.start).is_sorted()
+
+  var rivals = copy build.steps
+  for link in reverse find(build) {
+    chosen = build.steps[link.step]
+    expect rivals.all(rival => (rival.end, rival.start) <= (chosen.end, chosen.start))
+    rivals = chosen.needs.map(need => build.steps[need])
+  }
 }
 
 test "the longest possible build is exact" {
