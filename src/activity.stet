@@ -1,25 +1,76 @@
 // Counts the busy workers and the waiting steps over time.
-import ./build { Build, Time }
+part proofs/activity
+
+import ./build { Build, Step, Time }
 import ./chain { Link }
 
 // It includes `start` but not `end`.
 data Span { start: Time, end: Time } where start <= end
 
+spec fn Span.covers(self, now: Int) -> Bool { @start <= now < @end }
+
 data Stretch { span: Span, count: Int }
+
+spec fn count_at(stretches: [Stretch], now: Int) -> Int {
+  stretches.sum(stretch => if stretch.span.covers(now) { stretch.count } else { 0 })
+}
+
+spec fn are_in_order(stretches: [Stretch]) -> Bool {
+  every at, stretch in stretches {
+    stretch.count > 0
+      and stretch.span.start < stretch.span.end
+      and every earlier in 0..at { stretches[earlier].span.end <= stretch.span.start }
+  }
+}
 
 // How many spans cover each moment. The stretches are in order, and leave out times with none.
 pub type Level { stretches: List<Stretch> }
+  claim are_in_order(@stretches)
+
+pub spec fn Level.at(self, now: Int) -> Int { count_at(@stretches, now) }
 
 fn Level.of(spans: [Span]) -> Level {
+  claim every now: Time { result.at(now) == spans.count(span => span.covers(now)) }
+
   var changes = List<(Time, Int)>()
-  for span in spans { changes.extend([(span.start, 1), (span.end, -1)]) }
+  for span in spans {
+    invariant changes.sum(change => change.1) == 0
+
+    changes.extend([(span.start, 1), (span.end, -1)])
+  }
+
   changes.sort()
+
+  // The spans that cover a moment are those that have started by then, less those that have ended.
+  prove every now: Time { net(changes, now) == spans.count(span => span.covers(now)) }
+
+  prove every later in 0..changes.size {
+    every earlier in 0..later { changes[earlier].0 <= changes[later].0 }
+  }
+
+  prove every now: Time {
+    if changes.size > 0 and changes[changes.size - 1].0 <= now { net(changes, now) == 0 }
+  }
 
   var stretches = List<Stretch>(), count = 0
   for at in 1..changes.size {
+    // The stretches are complete as far as change `at - 1`, and `count` has the changes before it.
+    invariant count == changes[..at - 1].sum(change => change.1)
+    invariant every stretch in stretches { stretch.span.end <= changes[at - 1].0 }
+    invariant every now: Time {
+      count_at(stretches, now)
+        == if changes.size > 0 and now < changes[at - 1].0 { net(changes, now) } else { 0 }
+    }
+
     (start, change) = changes[at - 1]
     end = changes[at].0
     count += change
+    prove every now: Time {
+      if start <= now < end { net(changes, now) == count }
+    } by {
+      net_of_first(changes, at, now)
+    }
+
     if start < end and count > 0 { stretches.push(Stretch { span: Span { start, end }, count }) }
   }
 
@@ -48,19 +99,90 @@ pub data Activity {
   by_worker: Map<Text, Level>,  // 1 while that worker is busy
 }
 
+spec fn is_running(step: Step, now: Int) -> Bool { step.start <= now < step.end }
+
+spec fn is_busy(steps: [Step], worker: Text, now: Int) -> Bool {
+  any step in steps { step.worker == worker and is_running(step, now) }
+}
+
+spec fn is_waiting(build: Build, step: Step, now: Int) -> Bool { build.start <= now < step.start }
+
+// One of the step's prerequisites hasn't ended.
+spec fn is_held(build: Build, step: Step, now: Int) -> Bool {
+  any need in step.needs { need < build.steps.size and now < build.steps[need].end }
+}
+
+spec fn is_queued(build: Build, step: Step, now: Int) -> Bool {
+  is_waiting(build, step, now) and not is_held(build, step, now)
+}
+
+spec fn is_blocked(build: Build, step: Step, now: Int) -> Bool {
+  is_waiting(build, step, now) and is_held(build, step, now)
+}
+
 pub fn measure(build: Build) -> Activity {
-  var running = Map<Text, List<Span>>(), queued = List<Span>(), blocked = List<Span>()
-  for id, step in build.steps {
-    ready = build.ready(id)
-    blocked.push(Span { start: build.start, end: ready })
-    queued.push(Span { start: ready, end: step.start })
-    running.get_or_insert(step.worker, []).push(Span { start: step.start, end: step.end })
+  // Each waiting step is counted once, as either queued or blocked.
+  claim every now: Time {
+    result.queued_steps.at(now) == build.steps.count(step => is_queued(build, step, now))
   }
 
+  claim every now: Time {
+    result.blocked_steps.at(now) == build.steps.count(step => is_blocked(build, step, now))
+  }
+
+  // Each busy worker is counted once, however many steps it's running.
+  claim every step in build.steps { result.by_worker.has(step.worker) }
+  claim every worker, _ in result.by_worker {
+    any step in build.steps { step.worker == worker }
+  }
+
+  claim every now: Time {
+    result.busy_workers.at(now)
+      == result.by_worker.keys().count(worker => is_busy(build.steps, worker, now))
+  }
+
+  claim every worker, level in result.by_worker {
+    every now: Time { level.at(now) == Int(is_busy(build.steps, worker, now)) }
+  }
+
+  var queued = List<Span>(), blocked = List<Span>()
+  for id, step in build.steps {
+    invariant every now: Time {
+      queued.count(span => span.covers(now))
+        == build.steps[..id].count(each => is_queued(build, each, now))
+    }
+
+    invariant every now: Time {
+      blocked.count(span => span.covers(now))
+        == build.steps[..id].count(each => is_blocked(build, each, now))
+    }
+
+    ready = build.ready(id)
+    prove every now: Time { (build.start <= now < ready) == is_blocked(build, step, now) }
+    prove every now: Time { (ready <= now < step.start) == is_queued(build, step, now) }
+    blocked.push(Span { start: build.start, end: ready })
+    queued.push(Span { start: ready, end: step.start })
+  }
+
+  running = running_by_worker(build.steps)
   var busy = List<Span>(), by_worker = Map<Text, Level>()
   for worker, spans in running {
-    // These don't overlap, so a worker that runs several steps at once is counted once.
-    apart = Level.of(spans).stretches.map(stretch => stretch.span)
+    invariant every name, _ in running { by_worker.has(name) == not _rest.has(name) }
+    invariant every name, _ in by_worker { running.has(name) }
+    invariant every name, level in by_worker {
+      every now: Time { level.at(now) == Int(is_busy(build.steps, name, now)) }
+    }
+
+    invariant every now: Time {
+      busy.count(span => span.covers(now))
+        == by_worker.keys().count(name => is_busy(build.steps, name, now))
+    }
+
+    apart = without_overlaps(spans)
+    prove every now: Time {
+      apart.count(span => span.covers(now)) == Int(is_busy(build.steps, worker, now))
+    }
+
     by_worker[worker] = Level.of(apart)
     busy.extend(apart)
   }
@@ -71,6 +193,51 @@ pub fn measure(build: Build) -> Activity {
     blocked_steps: Level.of(blocked),
     by_worker,
   }
+}
+
+fn running_by_worker(steps: [Step]) -> Map<Text, List<Span>> {
+  claim every step in steps { result.has(step.worker) }
+  claim every worker, _ in result {
+    any step in steps { step.worker == worker }
+  }
+
+  claim every worker, spans in result {
+    every now: Time {
+      spans.any(span => span.covers(now)) == is_busy(steps, worker, now)
+    }
+  }
+
+  var running = Map<Text, List<Span>>()
+  for at, step in steps {
+    invariant every each in steps[..at] { running.has(each.worker) }
+    invariant every worker, _ in running {
+      any each in steps { each.worker == worker }
+    }
+
+    invariant every worker, spans in running {
+      every now: Time {
+        spans.any(span => span.covers(now)) == is_busy(steps[..at], worker, now)
+      }
+    }
+
+    running.get_or_insert(step.worker, []).push(Span { start: step.start, end: step.end })
+  }
+
+  running
+}
+
+// Covers the same moments, each just once.
+fn without_overlaps(spans: [Span]) -> List<Span> {
+  claim every now: Time {
+    result.count(span => span.covers(now)) == Int(spans.any(span => span.covers(now)))
+  }
+
+  level = Level.of(spans)
+  prove every now: Time {
+    level.stretches.count(stretch => stretch.span.covers(now)) == Int(level.at(now) > 0)
+  }
+
+  level.stretches.map(stretch => stretch.span)
 }
 
 // Returns how much of a link's time in the queue its worker spent doing nothing. More workers

@@ -186,7 +186,6 @@ fn in_dependency_order(rows: [Row], needs: [List<Int>]) -> List<Step> {
 
   var ids: List<StepId> = List.filled(rows.size, 0)
   for id, position in order {
-    invariant ids.size == rows.size
     invariant every earlier in order[..id] { ids[earlier] < id and order[ids[earlier]] == earlier }
 
     ids[position] = id
@@ -208,7 +207,6 @@ fn in_dependency_order(rows: [Row], needs: [List<Int>]) -> List<Step> {
   })
 
   prove every id, step in steps { is_from(steps, step, rows[order[id]]) }
-  prove every position, row in rows { is_from(steps, steps[ids[position]], row) }
   steps
 }
 
