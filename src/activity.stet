@@ -77,15 +77,34 @@ fn Level.of(spans: [Span]) -> Level {
   Level { stretches }
 }
 
-pub fn Level.peak(self) -> Int { @stretches.map(stretch => stretch.count).max() else 0 }
+pub fn Level.peak(self) -> Int {
+  claim every now: Time { @at(now) <= result }
+  claim any now: Time { @at(now) == result }
+
+  @stretches.map(stretch => stretch.count).max() else 0
+}
 
 // Adds up the counts for each millisecond in `from..to`.
 pub fn Level.total(self, from: Int, to: Int) -> i128 {
   require from <= to
+  claim result == range_list(from, to).sum(now => @at(now))
 
+  proof area_is_total(@stretches, from, to)
+  first = @stretches.partition_point(each => each.span.end <= from)
+  prove area(@stretches[..first], from, to) == 0
+  prove area(@stretches, from, to) == area(@stretches[first..], from, to)
+
+  later = @stretches[first..]
   var total: i128 = 0
-  for stretch in @stretches[@stretches.partition_point(each => each.span.end <= from)..] {
-    if stretch.span.start >= to { break }
+  for at, stretch in later {
+    invariant total == area(later[..at], from, to)
+
+    if stretch.span.start >= to {
+      prove every rest in later[at..] { rest.span.start >= to }
+      prove area(later[at..], from, to) == 0
+      break
+    }
+
     total += i128(stretch.count) * (min(stretch.span.end, to) - max(stretch.span.start, from))
   }
 
@@ -244,4 +263,16 @@ fn without_overlaps(spans: [Span]) -> List<Span> {
 // wouldn't have saved that part.
 pub fn Activity.idle_while_queued(self, build: Build, link: Link) -> Int {
   link.queued() - Int(@by_worker[build.steps[link.step].worker].total(link.ready, link.start))
+}
+
+// Idle time is just the milliseconds in the queue when the step's worker was running nothing.
+pub proof fn idle_time_is_exact(build: Build, link: Link) {
+  require link.step < build.steps.size
+
+  spec worker = build.steps[link.step].worker
+  claim if measure(build) returns load {
+    if load.idle_while_queued(build, link) returns idle {
+      idle == range_list(link.ready, link.start).count(now => not is_busy(build.steps, worker, now))
+    }
+  }
 }
