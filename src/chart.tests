@@ -1,31 +1,9 @@
 import ./build { Time }
 import ./build_log
 import ./made_up { Brief, Sketch, Sketches, build_from, build_of }
+import ./read_back { drawn, is_near, panel, x_of }
 import ./report
 import ./sample
-
-// A rectangle that has a tooltip, as it's read back from the SVG.
-data Drawn { x: F64, y: F64, width: F64, tip: Text }
-
-fn attribute(element: Str, name: Str) -> F64 {
-  rest = element.cut_text(" {name}='").1 else panic("there's no {name} in {element}")
-  rest.cut('\'').0.to_float() else panic("{name} isn't a number in {element}")
-}
-
-// Returns what follows a heading, up to the next one.
-fn panel(picture: Str, heading: Str) -> Str {
-  picture.split_text("<text class='heading'").first_where(part => part.lines()[0].contains(heading))
-    else panic("there's no panel called {heading}")
-}
-
-fn drawn(markup: Str, class: Str) -> List<Drawn> {
-  markup.split_text("<rect class='{class}'").list()[1..].map(element => Drawn {
-    x: attribute(element, "x"),
-    y: attribute(element, "y"),
-    width: attribute(element, "width"),
-    tip: element.cut_text("</title>").0.cut_text("<title>").1 else panic("there's no tooltip"),
-  })
-}
 
 // At a width of 1400, this has a pixel for every 10 ms.
 fn small_build() -> Build {
@@ -125,19 +103,6 @@ test "the waterfall's bar ends where the chain stops counting, and the lane's wh
     == [(220.0, 300.0), (520.0, 680.0)]
   expect drawn(picture, "chain-step").map(bar => (bar.x, bar.width))
     == [(520.0, 680.0), (220.0, 500.0)]
-}
-
-// Where a time belongs in a chart that's 1400 pixels wide.
-fn x_of(build: Build, time: Int) -> F64 {
-  220.0 + F64((time - build.start) * 980) / F64(max(build.finish - build.start, 1))
-}
-
-// The SVG's numbers are rounded to two places.
-fn is_near(written: F64, exact: F64) -> Bool { (written - exact).abs() <= 0.00501 }
-
-fn Drawn.spans(self, build: Build, from: Int, to: Int, min_width: F64 = 0.0) -> Bool {
-  is_near(@x, x_of(build, from))
-    and is_near(@width, max(x_of(build, to) - x_of(build, from), min_width))
 }
 
 // Checks that a shape, which is written as M left top H right … Z for each span, has just these.

@@ -1,0 +1,45 @@
+// Reads shapes and labels back from a chart's SVG.
+import ./build { Build }
+
+// A rectangle that has a tooltip, as it's read back from the SVG.
+pub data Drawn { x: F64, y: F64, width: F64, tip: Text }
+
+pub fn attribute(element: Str, name: Str) -> F64 {
+  rest = element.cut_text(" {name}='").1 else panic("there's no {name} in {element}")
+  rest.cut('\'').0.to_float() else panic("{name} isn't a number in {element}")
+}
+
+// Returns what follows a heading, up to the next one.
+pub fn panel(picture: Str, heading: Str) -> Str {
+  picture.split_text("<text class='heading'").first_where(part => part.lines()[0].contains(heading))
+    else panic("there's no panel called {heading}")
+}
+
+pub fn drawn(markup: Str, class: Str) -> List<Drawn> {
+  markup.split_text("<rect class='{class}'").list()[1..].map(element => Drawn {
+    x: attribute(element, "x"),
+    y: attribute(element, "y"),
+    width: attribute(element, "width"),
+    tip: element.cut_text("</title>").0.cut_text("<title>").1 else panic("there's no tooltip"),
+  })
+}
+
+// Where a time belongs in a chart that's 1400 pixels wide.
+pub fn x_of(build: Build, time: Int) -> F64 {
+  220.0 + F64((time - build.start) * 980) / F64(max(build.finish - build.start, 1))
+}
+
+// The SVG's numbers are rounded to two places.
+pub fn is_near(written: F64, exact: F64) -> Bool { (written - exact).abs() <= 0.00501 }
+
+pub fn Drawn.spans(self, build: Build, from: Int, to: Int, min_width: F64 = 0.0) -> Bool {
+  is_near(@x, x_of(build, from))
+    and is_near(@width, max(x_of(build, to) - x_of(build, from), min_width))
+}
+
+// Returns the text of each label, in order.
+pub fn labels(markup: Str) -> List<Text> {
+  markup.split_text("<text ").list()[1..].map(element => {
+    "{element.cut('<').0.cut('>').1 else panic("there's no text in {element}")}"
+  })
+}
