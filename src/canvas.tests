@@ -1,4 +1,5 @@
 import ./made_up { build_from }
+import ./read_back { attribute, labels }
 
 fn canvas_for(length: Int) -> Canvas { Canvas(build_from(["a,w,500,{500 + length},"]), 1400) }
 
@@ -12,6 +13,18 @@ test "the axis has a few round times, however long the build was" {
   expect canvas_for(0).ticks() == [0, 1]
   for digits in 1..15 {
     expect 4 <= canvas_for(Int(10).pow(digits)).ticks().size <= 11
+  }
+}
+
+test "the axis names each grid line, by its time from the build's start" {
+  var canvas = canvas_for(9800)
+  canvas.axis()
+  canvas.grid(Strip { top: 0, height: 10 })
+  picture = canvas.svg()
+  expect labels(picture) == List.filled_by(10, n => "{n}s")
+  for (opening, name) in [("<text", "x"), ("<line", "x1"), ("<line", "x2")] {
+    expect picture.split_text(opening).list()[1..].map(element => attribute(element, name))
+      == List.filled_by(10, n => F64(220 + 100 * n))
   }
 }
 

@@ -1,0 +1,116 @@
+import ./build { Step, StepId }
+import ./chain
+import ./chart
+import ./made_up { Sketches, build_of }
+import ./read_back { attribute, drawn, is_near, labels, panel, x_of }
+
+// With `has_tiny_steps`, a long last step makes a pixel 2 ms wide, so that steps under 8 ms merge.
+fn lanes_build(sketches: Sketches, has_tiny_steps: Bool) -> Build {
+  build = build_of(sketches, allow_bad_data: true)
+  if not has_tiny_steps { return build }
+  end = max(build.start + 1960, build.finish)
+  needs: List<StepId> = [sketches.size - 1]
+  Build(build.steps + [Step { name: "long", worker: "w0", start: build.finish, end, needs }])
+}
+
+fn lanes_of(build: Build) -> Text { panel(chart.svg(build, 1400), "Steps by worker") }
+
+fn elements(markup: Str, opening: Str) -> List<Str> { markup.split_text(opening).list()[1..] }
+
+// Rows are 24 pixels apart, from the top of the first lane's band.
+fn top_of(picture: Str, row: Int) -> F64 {
+  attribute(elements(picture, "<rect class='band'")[0], "y") + F64(24 * row)
+}
+
+test "each bar is in its row, at its recorded time" (sketches: Sketches, has_tiny_steps: Bool) {
+  build = lanes_build(sketches, has_tiny_steps)
+  (picture, links) = (lanes_of(build), chain.find(build))
+  expected = bars.arrange(build, links, lanes.lay_out(build).row_of, build.length() / 980)
+  expect ["merged", "chain-step", "step"].sum(class => drawn(picture, class).size) == expected.size
+  for bar in expected {
+    (first, last) = (build.steps[bar.steps[0]], build.steps[bar.steps[bar.steps.size - 1]])
+    (class, min_width, tip) = if bar.steps.size > 1 {
+      length = wording.duration(last.end - first.start)
+      (
+        "merged",
+        1.0,
+        "{bar.steps.size} tiny steps in {length}\nfirst: {first.name}\nlast: {last.name}",
+      )
+    } else if links.any(link => link.step == bar.steps[0]) {
+      ("chain-step", 3.0, "{first.name} on {first.worker}\n")
+    } else {
+      ("step", 1.5, "{first.name} on {first.worker}\n")
+    }
+
+    [shape] =
+      drawn(picture, class).filter(each => each.tip.starts_with(tip)) else panic("no single {tip}")
+    expect shape.spans(build, first.start, last.end, min_width)
+    expect shape.y == top_of(picture, bar.row) + 3.0
+  }
+}
+
+test "each lane has its worker's name and figures" (sketches: Sketches) {
+  build = build_of(sketches, allow_bad_data: true)
+  picture = lanes_of(build)
+  (names, figures) =
+    (elements(picture, "<text class='name end'"), elements(picture, "<text class='note end'"))
+  expected = lanes.lay_out(build).lanes
+  expect names.size == expected.size and figures.size == expected.size
+  for at, lane in expected {
+    steps = build.steps.filter(step => step.worker == lane.worker)
+    var busy = 0
+    for now in build.start..build.finish {
+      busy += Int(steps.any(step => step.start <= now < step.end))
+    }
+
+    summary = "{steps.size.with_noun("step", "steps")}, {wording.share(busy, build.length())} busy"
+    for (label, text) in [(names[at], lane.worker), (figures[at], summary)] {
+      expect label.lines()[0].ends_with(">{text}</text>")
+      expect attribute(label, "y") == top_of(picture, lane.first_row) + F64(12 * lane.row_count + 4)
+    }
+  }
+}
+
+test "a name on a bar is that step's" (sketches: Sketches) {
+  build = build_of(sketches, allow_bad_data: true)
+  picture = lanes_of(build)
+  shapes = drawn(picture, "chain-step") + drawn(picture, "step")
+  names = elements(picture, "<text class='name inside")
+  expect shapes.count(shape => shape.width >= 40.0) <= names.size
+  for label in names {
+    (x, y, name) = (attribute(label, "x"), attribute(label, "y"), labels("<text {label}")[0])
+    expect shapes.any(shape => {
+      shape.tip.starts_with("{name} on ")
+        and shape.x < x < shape.x + shape.width
+        and y == shape.y + 11.0
+    })
+  }
+}
+
+test "the chain's handovers and queueing are drawn as they're counted" (sketches: Sketches) {
+  build = build_of(sketches, allow_bad_data: true)
+  (picture, links) = (lanes_of(build), chain.find(build))
+  tops = links.map(link => top_of(picture, lanes.lay_out(build).row_of[link.step]))
+  (handovers, queues) = (elements(picture, "<line class='handover'"), drawn(picture, "queued"))
+  expect handovers.size == links.size and queues.size == links.count(link => link.queued() > 0)
+  for at, link in links {
+    expect is_near(attribute(handovers[at], "x1"), x_of(build, link.ready))
+    expect attribute(handovers[at], "y1") == tops[max(at - 1, 0)] + 10.0
+    expect attribute(handovers[at], "y2") == tops[at] + 21.0
+    expect link.queued() == 0 or queues.any(queue => {
+      queue.spans(build, link.ready, link.start) and queue.y == tops[at] + 19.0
+    })
+  }
+}
+
+test "a flag points at the start of its step's bar" (sketches: Sketches) {
+  build = build_of(sketches, allow_bad_data: true)
+  picture = lanes_of(build)
+  shapes = drawn(picture, "chain-step") + drawn(picture, "step")
+  for flag in elements(picture, "<path class='flag' d='M") {
+    expect shapes.any(shape => {
+      flag.starts_with("{shape.x} {shape.y + 4.0}l")
+        and flag.contains("<title>{shape.tip.lines()[0]}\n")
+    })
+  }
+}
