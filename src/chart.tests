@@ -1,4 +1,4 @@
-import ./build { Time }
+import ./build { Step, Time }
 import ./build_log
 import ./made_up { Brief, Sketch, Sketches, build_from, build_of }
 import ./read_back { drawn, is_near, panel, x_of }
@@ -301,4 +301,18 @@ test "the chart's figures are the ones that the chain command prints" (sketches:
 
 fn duration_in(cell: Str) -> Text {
   wording.duration(cell.replace(",", "").to_int() else panic("{cell} isn't a number"))
+}
+
+// The examples' builds begin at 0, but a real log's seldom does.
+test "the zero of the log's clock makes no difference" (sketches: Sketches, days: i16) {
+  build = build_of(sketches, allow_bad_data: true)
+  shift = Int(days) * 86_400_000 - build.start
+  moved = Build(build.steps.map(step => Step {
+    ..step,
+    start: step.start + shift,
+    end: step.end + shift,
+  }))
+
+  expect svg(moved, 1400) == svg(build, 1400)
+  expect report.text(moved) == report.text(build)
 }

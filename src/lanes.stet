@@ -29,8 +29,9 @@ pub fn lay_out(build: Build) -> Layout {
   layout
 }
 
-// Sorts a name by the number at its end, so that "w2" comes before "w10".
-fn natural_key(name: Str) -> (Text, Int, Text) {
+// Sorts a name by the number at its end, so that "w2" comes before "w10" and "w007".
+fn natural_key(name: Str) -> (Text, Int, Text, Text) {
   digits_at = name.bytes.find_last_where(byte => not byte.is_digit()).map(at => at + 1) else 0
-  (name[..digits_at], name.size, name)
+  number = name[name.skip(digits_at, "0")..]
+  (name[..digits_at], number.size, number, name)
 }

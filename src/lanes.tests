@@ -1,9 +1,23 @@
-import ./made_up { Sketches, build_from, build_of }
+import ./made_up { Few, Sketches, build_from, build_of }
 
 test "workers are in order of name, with numbers by value" {
   build =
     build_from(["a,w10,0,1,", "b,w2,0,1,", "c,mac,0,1,", "d,11,0,1,", "e,9,0,1,", "f,é1,0,1,"])
   expect lay_out(build).lanes.map(lane => lane.worker) == ["9", "11", "mac", "w2", "w10", "é1"]
+}
+
+test "leading zeros don't change a number's value" {
+  build = build_from([
+    "a,w01,0,1,", "b,w2,0,1,", "c,w10,0,1,", "d,w007,0,1,", "e,w00,0,1,", "f,w,0,1,", "g,w1,0,1,",
+  ])
+  expect lay_out(build).lanes.map(lane => lane.worker)
+    == ["w", "w00", "w01", "w1", "w2", "w007", "w10"]
+}
+
+test "a lower number comes first, however it's padded" (a: u16, b: u16, widths: [Few; 2]) {
+  expect a >= b
+    or natural_key("w{Int(a).zero_pad(widths[0] * 2)}")
+      < natural_key("w{Int(b).zero_pad(widths[1] * 2)}")
 }
 
 test "a worker only gets another row for steps that overlap" {

@@ -1,0 +1,60 @@
+import ./build { Step }
+import ./made_up { Sketches, build_of }
+
+fn figures(queued: Int, idle: Int, running: Int) -> Text {
+  "{queued.with_commas()} ({idle.with_commas()}) {running.with_commas()}"
+}
+
+// Works out the words in each row of the table from README.md's rules, a millisecond at a time.
+fn plain_rows(steps: [Step]) -> List<Text> {
+  begins = steps.map(step => step.start).min() else panic("there are steps")
+  var cutoff = steps.map(step => step.end).max() else panic("there are steps")
+  var candidates = List.filled_by(steps.size, id => id), rows = List<Text>()
+  var all_queued = 0, all_idle = 0, all_running = 0
+  while candidates.max_by(id => (steps[id].end, id)) is some(id) {
+    step = steps[id]
+    var queued = 0, idle = 0, running = 0
+    for now in begins..cutoff {
+      if now >= step.start {
+        running += 1
+      } else if step.needs.all(need => steps[need].end <= now) {
+        queued += 1
+        idle += Int(
+          not steps.any(other => other.worker == step.worker and other.start <= now < other.end)
+        )
+      }
+    }
+
+    cutoff -= queued + running
+    var row = "{(cutoff - begins).with_commas()} {figures(queued, idle, running)}"
+    row.add(" {step.worker} {step.name}")
+    if step.needs.any(need => step.start < steps[need].end) {
+      row.add(" (bad data: started early)")
+    }
+
+    more = step.end - step.start - running
+    if more > 0 {
+      row.add(" (ran {more.with_commas()} ms more, overlapping the next step)")
+    }
+
+    rows.insert(0, row)
+    all_queued += queued
+    all_idle += idle
+    all_running += running
+    candidates = step.needs.map(need => Int(need))
+  }
+
+  rows + [
+    "total {figures(all_queued, all_idle, all_running)}",
+    "",
+    "{all_queued.with_commas()} queued + {all_running.with_commas()} running"
+      + " = {(all_queued + all_running).with_commas()} ms",
+  ]
+}
+
+test "the table is the one that a plain version works out" (sketches: Sketches) {
+  build = build_of(sketches, allow_bad_data: true)
+  lines = text(build).lines()
+  rows: List<Text> = lines[3..lines.size - 1].map(line => line.words().list().join(" "))
+  expect rows == plain_rows(build.steps)
+}
