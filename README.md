@@ -46,27 +46,50 @@ says how early its step was, so check any that's more than your clocks could be 
 | 3 | The output couldn't be written. |
 
 ## What's proved
-These hold for any steps, once they've been read from the log.
+The proofs begin once the log's text has been split into rows, and end with the numbers that the
+chart and the table are made from. They hold for any log that's accepted, and don't rule out a
+crash.
+- The steps are the log's rows. None is lost or made up, no two share a name, and each has its row's
+  worker, times and prerequisites.
 - The chain's running and queued times add up to the build's length, from its first start to its
   last end, with no gap or overlap. Each step counts just its queueing and running before the next
   one's "ready at". If there's no bad data, that's its whole running time.
 - The chain ends with a step that ended last. Even in bad data, it follows the prerequisite that
   ended last, back to a step that has none, and counts no time before a step's last prerequisite
   ends as that step's queueing.
+- A tie for ending last, in the build or among prerequisites, goes to the step that's later in the
+  reader's order, which NOTES.md gives. If that's in order of start, it goes to one that started
+  last. That good data is read in order of start is only tested.
 - No wait is negative. A flagged step is ready when it starts. Any other is ready just when its last
   prerequisite ends, or when the build begins if it has none.
 - Merging puts every step in exactly one bar. A step on the chain, or a flagged one, is alone in its
   bar.
-- A step is flagged if, and only if, it starts before one of its prerequisites ends.
+- A step is flagged if, and only if, it starts before one of its prerequisites ends. There are as
+  many warnings for it as there are such prerequisites. Their words, and printing them, are only
+  tested.
+- The steps that are picked for the waterfall are the chain's 20 longest, by the queueing and running
+  that it counts, and the rest are its other steps.
+- At each millisecond, each busy worker is counted once, and so is each waiting step, as either
+  queued or waiting for a prerequisite. A peak is the highest of those counts, and a total is their
+  sum. Dividing a total to get an average or a share is only tested.
+- A step's idle time is just the milliseconds of its counted queueing when its worker was running
+  nothing.
+
+## What's checked as it runs
+- Each step comes after its prerequisites in the reader's order, which the proofs rely on. If one
+  didn't, the program would stop with exit code 101.
 
 ## What's only tested
-- Reading the log, and the messages and exit codes.
-- Turning those results into SVG and text, including that each of the chain's bars and each flag is
-  drawn, that the printed totals are the chain's, and that the chart's figures agree with `chain`.
-- That skewed clocks add no more to a chain step's queueing than they differ by.
-- The lanes, and which of the other steps are merged.
-- The counts of busy workers, waiting steps and idle time, which are compared with a census of each
-  millisecond.
+- Splitting the log into rows, and which logs are refused. Generated logs have awkward names, cycles,
+  and their rows and columns in any order, which has to make no difference.
+- The messages and exit codes, including that standard error lists every case of bad data.
+- The table that `chain` prints, which is compared with a plain version.
+- The SVG. For generated builds, the bars, flags and figures of the waterfall and the lanes are read
+  back and compared with the chain and the log. The plots' shapes, peaks and averages are compared
+  with a census of each millisecond. Colors and the legend aren't tested.
+- That the zero of the log's clock makes no difference, and that skewed clocks add no more to a
+  chain step's queueing than they differ by.
+- The lanes' order and rows, and which of the other steps are merged.
 - Size: logs of 200,000 steps, and chains of 50,000, take about a second. Each step on the chain is
   drawn by itself, so a chain that long makes an SVG that's too heavy for a browser. One of 3,000
   opens in a few seconds.
