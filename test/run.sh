@@ -31,3 +31,7 @@ expect_text err 'no such file or folder'
 
 expect_exit 0 "$PROGRAM" --help
 expect_text out usage
+
+cp good.csv log.csv
+expect_exit 2 "$PROGRAM" chart - -o log.csv < log.csv
+cmp good.csv log.csv
