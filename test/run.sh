@@ -32,6 +32,21 @@ expect_text err 'no such file or folder'
 expect_exit 0 "$PROGRAM" --help
 expect_text out usage
 
+# However the log and --out are reached, the chart is saved just when they're different files.
 cp good.csv log.csv
-expect_exit 2 "$PROGRAM" chart - -o log.csv < log.csv
-cmp good.csv log.csv
+ln -s log.csv soft.csv
+ln log.csv hard.csv
+for log in log.csv soft.csv hard.csv /dev/stdin -; do
+  for out in log.csv "$PWD/log.csv" soft.csv hard.csv; do
+    expect_exit 2 "$PROGRAM" chart "$log" -o "$out" < log.csv
+    expect_text err '--out would overwrite the log'
+    cmp good.csv log.csv
+  done
+
+  cp good.csv copy.csv
+  rm -f new.svg
+  for out in copy.csv new.svg; do
+    expect_exit 0 "$PROGRAM" chart "$log" -o "$out" < log.csv
+    expect_text "$out" '2 steps on 2 workers took 90ms.'
+  done
+done
