@@ -29,4 +29,4 @@ None.
 - Workers are sorted by name, and by the value of a number at the name's end.
 - Each plot has its own scale, and shows the average over each pixel. A count of 1 or more is at least 2 pixels high.
 - The chart names the first 5 cases of bad data, and marks every flagged step in its lane.
-- `--out` can't be the file that's named as the log.
+- `--out` can't be the log's file, whether that's named or given by `< file`. A pipe hides where its log came from, so that isn't checked.

@@ -33,23 +33,29 @@ const exit_output_lost: u8 = 3
 
 data Failure { exit_code: u8, message: Text }
 
-fn read_build(log: cli.FileOrDash) -> Build {
-  build_log.parse(io.reader_or_stdin(log.path()).read_all()) catch e {
-    message = match e {
-      io.Error(error) => "{error}"
-      build_log.Unusable(unusable) => unusable.message
-    }
+// Refuses a log that saving to `out` would overwrite.
+fn read_build(log: cli.FileOrDash, out: Path? = none) -> Build {
+  (contents, source) = read_log(log) catch e { fail refused("{e}") }
+  build = build_log.parse(contents) catch e { fail refused(e.message) }
+  if source is some(file) and out is some(path) { refuse_to_overwrite(file, path) }
+  build
+}
 
-    fail Failure { exit_code: exit_refused, message }
+// Also returns which file the log came from, if that can be told.
+fn read_log(log: cli.FileOrDash) -> (List<u8>, io.Stat?) {
+  if log.path() is some(path) { return (io.reader(path).read_all(), io.stat(path)) }
+  redirected = io.open_stdin() else return (io.read_stdin(), none)
+  (redirected.read_all(), redirected.stat())
+}
+
+fn refuse_to_overwrite(log: io.Stat, out: Path) {
+  existing = io.stat(out) catch e { fail output_lost(e) }
+  if existing is some(file) and file.is_same_file(log) {
+    fail refused("--out would overwrite the log")
   }
 }
 
-fn refuse_to_overwrite(log: Path, out: Path) {
-  is_the_log = io.is_same_file(log, out) catch e { fail output_lost(e) }
-  if is_the_log {
-    fail Failure { exit_code: exit_refused, message: "--out would overwrite the log" }
-  }
-}
+fn refused(message: Str) -> Failure { Failure { exit_code: exit_refused, message } }
 
 fn output_lost(error: io.Error) -> Failure {
   Failure { exit_code: exit_output_lost, message: "can't write the output: {error}" }
@@ -86,11 +92,7 @@ fn flag_bad_data(build: Build) -> u8 {
 fn run(command: Command) -> u8 {
   match command {
     :chart(log, options) => {
-      build = read_build(log)
-      if log.path() is some(input) and options.out is some(out) {
-        refuse_to_overwrite(input, out.path())
-      }
-
+      build = read_build(log, options.out?.path())
       write(chart.svg(build, options.width), options.out?.path())
       flag_bad_data(build)
     }
