@@ -30,6 +30,12 @@ test "a tiny step on the chain is painted over its neighbors" {
   expect painted.size == 3 and painted[2].tip.starts_with("stamp") and painted[2].width == 3.0
 }
 
+test "tiny steps merge even if a pixel is under a millisecond" {
+  build = build_from(["a,w1,0,1,", "b,w1,1,2,", "c,w1,2,5,", "link,w2,0,900,"])
+  expect drawn(panel(svg(build, 1400), "Steps by worker"), "merged").map(bar => bar.tip)
+    == ["3 tiny steps in 5ms\nfirst: a\nlast: c"]
+}
+
 test "the summary splits the build's length" {
   picture = svg(small_build(), 1400)
   expect picture.contains("5 steps on 2 workers took 9.8s.")
