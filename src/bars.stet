@@ -1,5 +1,6 @@
 // Decides which steps are drawn as one bar.
 import ./build { Build, StepId, Time }
+import ./canvas { Scale }
 import ./chain { Link }
 
 // A step is tiny if it's narrower than this.
@@ -7,8 +8,27 @@ pub const tiny_pixels = 4
 
 pub data Bar { row: Size, start: Time, end: Time, steps: List<StepId> }
 
+spec fn is_narrower(ms: Int, pixels: Int, scale: Scale) -> Bool {
+  ms * scale.pixels < pixels * scale.ms
+}
+
+spec fn may_merge(build: Build, links: [Link], scale: Scale, id: StepId) -> Bool {
+  id < build.steps.size
+    and is_narrower(build.steps[id].end - build.steps[id].start, 4, scale)
+    and not links.any(link => link.step == id)
+    and not build.is_flagged(id)
+}
+
+// The bar is in its steps' row, from the start of the first to the end of the last.
+spec fn is_in_place(build: Build, row_of: [Size], bar: Bar) -> Bool {
+  bar.steps.size > 0
+    and (every id in bar.steps { id < build.steps.size and row_of.get(id) == bar.row })
+    and bar.start == build.steps[bar.steps[0]].start
+    and bar.end == build.steps[bar.steps[bar.steps.size - 1]].end
+}
+
 // Merges each run of tiny steps in a row, and gives every other step a bar of its own.
-pub fn arrange(build: Build, links: [Link], row_of: [Size], ms_per_pixel: Size) -> List<Bar> {
+pub fn arrange(build: Build, links: [Link], row_of: [Size], scale: Scale) -> List<Bar> {
   // Every step is in exactly one bar.
   claim is_permutation(result.flat_map(bar => bar.steps), range_list(0, build.steps.size))
 
@@ -25,6 +45,22 @@ pub fn arrange(build: Build, links: [Link], row_of: [Size], ms_per_pixel: Size) 
     }
   }
 
+  claim every bar in result { is_in_place(build, row_of, bar) }
+
+  // Only tiny steps are merged, and neighbors that may merge are only left a pixel or more apart.
+  claim every bar in result {
+    bar.steps.size == 1 or every id in bar.steps { may_merge(build, links, scale, id) }
+  }
+
+  claim every at in 1..result.size {
+    if result[at - 1].row == result[at].row
+        and may_merge(build, links, scale, result[at - 1].steps[0])
+        and may_merge(build, links, scale, result[at].steps[0]) {
+      not is_narrower(result[at].start - result[at - 1].end, 1, scale)
+    }
+  }
+
+  ms_per_pixel = scale.ms / scale.pixels
   on_chain = Set.of(links.map(link => link.step))
   can_merge = List.filled_by(build.steps.size, id => {
     is_tiny = build.steps[id].end - build.steps[id].start < tiny_pixels * ms_per_pixel
@@ -36,14 +72,28 @@ pub fn arrange(build: Build, links: [Link], row_of: [Size], ms_per_pixel: Size) 
   merge(build, order, row_of, can_merge, ms_per_pixel)
 }
 
+spec fn are_apart(bars: [Bar], can_merge: [Bool], least_gap: Int) -> Bool {
+  every at in 1..bars.size {
+    if bars[at - 1].row == bars[at].row
+        and bars[at - 1].steps.first() is some(earlier)
+        and can_merge.get(earlier) == true
+        and bars[at].steps.first() is some(later)
+        and can_merge.get(later) == true {
+      bars[at].start - bars[at - 1].end >= least_gap
+    }
+  }
+}
+
 fn merge(
   build: Build,
   order: [StepId],
   row_of: [Size],
   can_merge: [Bool],
-  ms_per_pixel: Size,
+  visible_gap: Size,
 ) -> List<Bar> {
   claim result.flat_map(bar => bar.steps) == order
+  claim every bar in result { is_in_place(build, row_of, bar) }
+  claim are_apart(result, can_merge, visible_gap)
   claim every bar in result {
     bar.steps.size == 1 or every id in bar.steps { can_merge[id] }
   }
@@ -51,6 +101,8 @@ fn merge(
   var bars = List<Bar>()
   for at, id in order {
     invariant bars.flat_map(bar => bar.steps) == order[..at]
+    invariant every bar in bars { is_in_place(build, row_of, bar) }
+    invariant are_apart(bars, can_merge, visible_gap)
     invariant every bar in bars {
       bar.steps.size == 1 or every each in bar.steps { can_merge[each] }
     }
@@ -62,7 +114,7 @@ fn merge(
         and edit bars.last() is some(last)
         and can_merge[last.steps[0]]
         and last.row == row_of[id]
-        and step.start - last.end < ms_per_pixel {
+        and step.start - last.end < visible_gap {
       last.steps.push(id)
       last.end = step.end
     } else {

@@ -17,6 +17,9 @@ const style: Html = embed "style.html"
 // The width of a character in the style's `name` class, which is monospaced.
 const name_char_width = 6.7
 
+// So many milliseconds are drawn across so many pixels.
+pub data Scale { ms: Size, pixels: Size } where ms > 0 and pixels > 0
+
 pub type Canvas {
   pub readonly width: Width,
   pub y: Int = 0,  // where the next panel begins
@@ -33,7 +36,7 @@ pub fn Canvas.new(build: Build, width: Width) -> Canvas {
 pub fn Canvas.plot_right(self) -> Int { @width - right_gutter }
 pub fn Canvas.figures_right(self) -> Int { @width - margin - 6 }
 pub fn Canvas.plot_width(self) -> Int { @plot_right() - plot_left }
-pub fn Canvas.ms_per_pixel(self) -> Int { @length / @plot_width() }
+pub fn Canvas.scale(self) -> Scale { Scale { ms: @length, pixels: @plot_width() } }
 
 pub fn Canvas.x(self, time: Int) -> F64 {
   F64(plot_left) + F64(time - @start) / F64(@length) * F64(@plot_width())

@@ -23,7 +23,7 @@ pub fn draw(edit picture: Canvas, build: Build, links: [Link], load: Activity) {
   picture.grid(area)
 
   on_chain = Map.of(links, link => (link.step, link))
-  all_bars = bars.arrange(build, links, layout.row_of, picture.ms_per_pixel())
+  all_bars = bars.arrange(build, links, layout.row_of, picture.scale())
   for bar in all_bars.filter(bar => not on_chain.has(bar.steps[0])) {
     draw_bar(edit picture, build, bar, bar_strip(area, bar.row), link: none)
   }

@@ -25,7 +25,8 @@ fn top_of(picture: Str, row: Int) -> F64 {
 test "each bar is in its row, at its recorded time" (sketches: Sketches, has_tiny_steps: Bool) {
   build = lanes_build(sketches, has_tiny_steps)
   (picture, links) = (lanes_of(build), chain.find(build))
-  expected = bars.arrange(build, links, lanes.lay_out(build).row_of, build.length() / 980)
+  scale = canvas.Scale { ms: max(build.length(), 1), pixels: 980 }
+  expected = bars.arrange(build, links, lanes.lay_out(build).row_of, scale)
   expect ["merged", "chain-step", "step"].sum(class => drawn(picture, class).size) == expected.size
   for bar in expected {
     (first, last) = (build.steps[bar.steps[0]], build.steps[bar.steps[bar.steps.size - 1]])
