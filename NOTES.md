@@ -22,7 +22,7 @@ None.
 - In `chain`, "ready at" is never later than the next step's, (idle) covers only counted queueing, and "ran N ms more" is left out at 0.
 - The chart's summary, its waterfall and the chain's queueing in the lanes show what `chain` counts. The lanes' bars and the plots show recorded times.
 - A tooltip gives the recorded times. A chain step's adds a line with what the chain counts, if that differs.
-- A step is tiny if it's under 4 pixels wide. Tiny steps merge if they're next to each other in one row, under a pixel apart. For both, the time that a pixel covers is rounded down to whole milliseconds.
+- A step is tiny if it's under 4 pixels wide. Tiny steps merge if they're next to each other in one row, under a pixel apart.
 - In the lanes, a step on the chain is at least 3 pixels wide, and is painted over any longer step. Two tiny ones at the same spot still overlap, but each has its own bar.
 - The waterfall names the chain's 20 longest steps, by counted time, and totals the others in one row. The lanes and the `chain` command have every one.
 - A worker may run steps side by side. That isn't bad data: it gets more rows, and counts as one busy worker.

@@ -60,16 +60,15 @@ pub fn arrange(build: Build, links: [Link], row_of: [Size], scale: Scale) -> Lis
     }
   }
 
-  ms_per_pixel = scale.ms / scale.pixels
   on_chain = Set.of(links.map(link => link.step))
   can_merge = List.filled_by(build.steps.size, id => {
-    is_tiny = build.steps[id].end - build.steps[id].start < tiny_pixels * ms_per_pixel
+    is_tiny = build.steps[id].end - build.steps[id].start < scale.ms_to_fill(tiny_pixels)
     is_tiny and not on_chain.has(id) and not build.is_flagged(id)
   })
 
   var order: List<StepId> = List.filled_by(build.steps.size, id => id)
   order.sort_by(id => (row_of[id], build.steps[id].start, build.steps[id].end))
-  merge(build, order, row_of, can_merge, ms_per_pixel)
+  merge(build, order, row_of, can_merge, scale.ms_to_fill(1))
 }
 
 spec fn are_apart(bars: [Bar], can_merge: [Bool], least_gap: Int) -> Bool {
@@ -89,7 +88,7 @@ fn merge(
   order: [StepId],
   row_of: [Size],
   can_merge: [Bool],
-  visible_gap: Size,
+  visible_gap: Int,
 ) -> List<Bar> {
   claim result.flat_map(bar => bar.steps) == order
   claim every bar in result { is_in_place(build, row_of, bar) }

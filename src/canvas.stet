@@ -20,6 +20,9 @@ const name_char_width = 6.7
 // So many milliseconds are drawn across so many pixels.
 pub data Scale { ms: Size, pixels: Size } where ms > 0 and pixels > 0
 
+// Returns the shortest time that's at least `width` pixels wide.
+pub fn Scale.ms_to_fill(self, width: Int) -> Int { (width * @ms).ceil_div(@pixels) }
+
 pub type Canvas {
   pub readonly width: Width,
   pub y: Int = 0,  // where the next panel begins
