@@ -1,7 +1,8 @@
 import ./build { Step, StepId }
 import ./chain
 import ./chart
-import ./made_up { Sketches, build_of }
+import ./made_up { Sketches, build_from, build_of }
+import ./paint { Patch, color_at }
 import ./read_back { attribute, drawn, is_near, labels, panel, x_of }
 
 // With `has_tiny_steps`, a long last step makes a pixel 2 ms wide, so that steps under 8 ms merge.
@@ -114,4 +115,22 @@ test "a flag points at the start of its step's bar" (sketches: Sketches) {
         and flag.contains("<title>{shape.tip.lines()[0]}\n")
     })
   }
+}
+
+fn painted_lanes(build: Build) -> List<Patch> {
+  paint.patches(chart.svg(build, 1400), "Steps by worker")
+}
+
+// A pixel is 10 ms, so each run of 1 ms steps is 20 pixels long.
+test "a crowd of tiny steps keeps its color, on the chain or flagged" {
+  var rows: List<Text> = ["s0,w1,0,1,", "link,w1,200,9800,s199"]
+  for n in 1..200 {
+    rows.push("s{n},w1,{n},{n + 1},s{n - 1}")
+    rows.push("early{n},w2,{n},{n + 1},link")
+  }
+
+  build = build_from(rows.map(row => row[..]))
+  (picture, painted) = (lanes_of(build), painted_lanes(build))
+  expect color_at(painted, 230.0, top_of(picture, 0) + 10.0).is_strong_red()
+  expect color_at(painted, 230.0, top_of(picture, 1) + 10.0).is_blue()
 }
