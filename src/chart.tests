@@ -1,6 +1,7 @@
 import ./build { Step, Time }
 import ./build_log
 import ./made_up { Brief, Sketch, Sketches, build_from, build_of }
+import ./paint { color_of }
 import ./read_back { drawn, is_near, panel, x_of }
 import ./report
 import ./sample
@@ -321,4 +322,17 @@ test "the zero of the log's clock makes no difference" (sketches: Sketches, days
 
   expect svg(moved, 1400) == svg(build, 1400)
   expect report.text(moved) == report.text(build)
+}
+
+// Where shapes crowd together, their outlines are all that's left to see.
+test "no shape has an outline that's paler than it is" {
+  picture = svg(each(small_build(), skewed_build()), 1400)
+  for opening in ["<rect class='", "<path class='"] {
+    for element in picture.split_text(opening).list()[1..] {
+      class = element.cut('\'').0
+      fill = color_of(picture, class, "fill") else panic("{class} has no fill")
+      outline = color_of(picture, class, "stroke") else continue
+      expect outline.lightness() <= fill.lightness()
+    }
+  }
 }

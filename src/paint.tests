@@ -5,6 +5,7 @@ pub data Color { red: Int, green: Int, blue: Int }
 
 pub fn Color.is_strong_red(self) -> Bool { @red >= 96 and @red > 3 * max(@green, @blue) }
 pub fn Color.is_blue(self) -> Bool { @blue >= @red + 40 and @red < @green < @blue }
+pub fn Color.lightness(self) -> Int { @red + @green + @blue }
 
 // Returns the value that the chart's style gives to a property of a class.
 fn style_of(picture: Str, class: Str, property: Str) -> Text? {

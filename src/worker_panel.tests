@@ -1,17 +1,21 @@
 import ./build { Step, StepId }
 import ./chain
 import ./chart
-import ./made_up { Sketches, build_from, build_of }
+import ./made_up { Brief, Sketches, build_from, build_of }
 import ./paint { Patch, color_at }
 import ./read_back { attribute, drawn, is_near, labels, panel, x_of }
 
-// With `has_tiny_steps`, a long last step makes a pixel 2 ms wide, so that steps under 8 ms merge.
-fn lanes_build(sketches: Sketches, has_tiny_steps: Bool) -> Build {
+// A long last step makes a pixel `ms_per_pixel` wide, which crowds the others together.
+fn crowded_build(sketches: Sketches, ms_per_pixel: Brief) -> Build {
   build = build_of(sketches, allow_bad_data: true)
-  if not has_tiny_steps { return build }
-  end = max(build.start + 1960, build.finish)
+  end = max(build.start + 980 * ms_per_pixel, build.finish)
   needs: List<StepId> = [sketches.size - 1]
   Build(build.steps + [Step { name: "long", worker: "w0", start: build.finish, end, needs }])
+}
+
+// With `has_tiny_steps`, steps under 8 ms merge.
+fn lanes_build(sketches: Sketches, has_tiny_steps: Bool) -> Build {
+  if has_tiny_steps { crowded_build(sketches, 2) } else { build_of(sketches, allow_bad_data: true) }
 }
 
 fn lanes_of(build: Build) -> Text { panel(chart.svg(build, 1400), "Steps by worker") }
@@ -133,4 +137,20 @@ test "a crowd of tiny steps keeps its color, on the chain or flagged" {
   (picture, painted) = (lanes_of(build), painted_lanes(build))
   expect color_at(painted, 230.0, top_of(picture, 0) + 10.0).is_strong_red()
   expect color_at(painted, 230.0, top_of(picture, 1) + 10.0).is_blue()
+}
+
+test "a running step shows, and in red if it's on the chain" (
+  sketches: Sketches,
+  ms_per_pixel: Brief,
+) {
+  build = crowded_build(sketches, ms_per_pixel)
+  (picture, painted) = (lanes_of(build), painted_lanes(build))
+  (links, row_of) = (chain.find(build), lanes.lay_out(build).row_of)
+  for id, step in build.steps {
+    for time in [step.start, (step.start + step.end) / 2] {
+      // This is just far enough in to be clear of the SVG's rounding.
+      color = color_at(painted, x_of(build, time) + 0.02, top_of(picture, row_of[id]) + 10.0)
+      expect color.is_strong_red() or (color.is_blue() and not links.any(link => link.step == id))
+    }
+  }
 }
