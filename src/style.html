@@ -13,16 +13,16 @@ text { font: 12px system-ui, "Segoe UI", Helvetica, Arial, sans-serif; fill: #22
 .paper { fill: #fff }
 .band { fill: #f3f5f7 }
 .grid { stroke: #dde2e7 }
-.step { fill: #9dbbd6; stroke: #fff; stroke-width: .5 }
+.step { fill: #9dbbd6; stroke: #4f83b0; stroke-width: .5 }
 .merged { fill: url(#stripes) }
 .stripe { fill: #9dbbd6 }
 .between-stripes { fill: #d5e2ee }
 .chain { fill: #c0262d }
-.chain-step { fill: #c0262d; stroke: #fff; stroke-width: .5 }
+.chain-step { fill: #c0262d; stroke: #660d12 }
 .queued { fill: #f2a516 }
 .blocked { fill: #b7abdd }
 .busy { fill: #4f83b0 }
-.flag { fill: #111; stroke: #fff }
+.flag { fill: #111 }
 .warning { fill: #fff3c4; stroke: #111 }
 .handover { stroke: #c0262d; stroke-dasharray: 2 2 }
 </style>

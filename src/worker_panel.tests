@@ -147,10 +147,18 @@ test "a running step shows, and in red if it's on the chain" (
   (picture, painted) = (lanes_of(build), painted_lanes(build))
   (links, row_of) = (chain.find(build), lanes.lay_out(build).row_of)
   for id, step in build.steps {
+    (y, is_on_chain) = (top_of(picture, row_of[id]) + 10.0, links.any(link => link.step == id))
+
+    // These just clear the SVG's rounding. A step that took no time may be a merged bar's far edge.
+    sides: List<F64> = if step.start == step.end and not is_on_chain {
+      [0.02, -0.02]
+    } else {
+      [0.02]
+    }
+
     for time in [step.start, (step.start + step.end) / 2] {
-      // This is just far enough in to be clear of the SVG's rounding.
-      color = color_at(painted, x_of(build, time) + 0.02, top_of(picture, row_of[id]) + 10.0)
-      expect color.is_strong_red() or (color.is_blue() and not links.any(link => link.step == id))
+      colors = sides.map(side => color_at(painted, x_of(build, time) + side, y))
+      expect colors.any(color => color.is_strong_red() or (color.is_blue() and not is_on_chain))
     }
   }
 }
