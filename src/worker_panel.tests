@@ -173,3 +173,36 @@ test "a chain that keeps changing workers doesn't paint the lanes between them r
   expect color_at(painted, 230.0, top_of(picture, 1) + 10.0).is_blue()
   expect not color_at(painted, 230.0, top_of(picture, 2) + 10.0).is_strong_red()
 }
+
+test "only a step on the chain is red, and no line covers a step or its queueing" (
+  sketches: Sketches,
+  ms_per_pixel: Brief,
+) {
+  build = crowded_build(sketches, ms_per_pixel)
+  (picture, painted) = (lanes_of(build), painted_lanes(build))
+  (on_chain, others) =
+    (drawn(picture, "chain-step"), drawn(picture, "step") + drawn(picture, "merged"))
+  for row in 0..lanes.lay_out(build).row_count {
+    top = top_of(picture, row) + 3.0
+    for time in Set.of(build.steps.flat_map(step => copy [step.start, step.end][..])) {
+      x = x_of(build, time)
+
+      // An outline reaches half a pixel past its bar.
+      if on_chain.any(bar => bar.y == top and bar.x - 0.5 <= x <= bar.x + bar.width + 0.5) {
+        continue
+      }
+
+      color = color_at(painted, x, top + 7.0)
+      expect not color.is_strong_red()
+      expect color.is_blue()
+        or not others.any(bar => bar.y == top and bar.x <= x <= bar.x + bar.width)
+    }
+  }
+
+  amber = paint.color_of(chart.svg(build, 1400), "queued", "fill")
+  for queue in drawn(picture, "queued") {
+    for x in [queue.x, queue.x + queue.width] {
+      expect color_at(painted, x, queue.y + 1.0) == amber
+    }
+  }
+}
