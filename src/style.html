@@ -24,5 +24,5 @@ text { font: 12px system-ui, "Segoe UI", Helvetica, Arial, sans-serif; fill: #22
 .busy { fill: #4f83b0 }
 .flag { fill: #111 }
 .warning { fill: #fff3c4; stroke: #111 }
-.handover { stroke: #c0262d; stroke-dasharray: 2 2 }
+.handover { stroke: #dc8589; stroke-dasharray: 2 2 }
 </style>

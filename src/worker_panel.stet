@@ -21,6 +21,7 @@ pub fn draw(edit picture: Canvas, build: Build, links: [Link], load: Activity) {
   }
 
   picture.grid(area)
+  draw_handovers(edit picture, links, layout.row_of, area)
 
   on_chain = Map.of(links, link => (link.step, link))
   all_bars = bars.arrange(build, links, layout.row_of, picture.scale())
@@ -28,10 +29,9 @@ pub fn draw(edit picture: Canvas, build: Build, links: [Link], load: Activity) {
     draw_bar(edit picture, build, bar, bar_strip(area, bar.row), link: none)
   }
 
-  for at, link in links {
-    strip = bar_strip(area, layout.row_of[link.step])
-    earlier = if at > 0 { bar_strip(area, layout.row_of[links[at - 1].step]) } else { strip }
-    draw_wait(edit picture, build, link, earlier, strip)
+  for link in links.filter(link => link.queued() > 0) {
+    strip = queue_strip(area, layout.row_of[link.step])
+    picture.span("queued", link.ready, link.start, strip, wording.link_details(build, link))
   }
 
   // These come last, and the briefest last of all, so that no longer step can cover one.
@@ -49,6 +49,11 @@ pub fn draw(edit picture: Canvas, build: Build, links: [Link], load: Activity) {
 
 fn bar_strip(area: Strip, row: Int) -> Strip {
   Strip { top: area.top + row * row_height + 3, height: bar_height }
+}
+
+// Queueing goes under the row's bars, so that the steps which held the worker stay in view.
+fn queue_strip(area: Strip, row: Int) -> Strip {
+  Strip { top: bar_strip(area, row).top + bar_height + 1, height: queue_height }
 }
 
 fn draw_lane(
@@ -70,13 +75,13 @@ fn draw_lane(
   picture.label("note end", picture.figures_right(), strip.middle(), summary)
 }
 
-// Joins a link to the one before it. The queueing goes under the row, so that the steps which held
-// the worker meanwhile stay in view.
-fn draw_wait(edit picture: Canvas, build: Build, link: Link, earlier: Strip, strip: Strip) {
-  below = Strip { top: strip.top + strip.height + 1, height: queue_height }
-  picture.vertical_line("handover", link.ready, earlier.middle(), below.middle())
-  if link.queued() > 0 {
-    picture.span("queued", link.ready, link.start, below, wording.link_details(build, link))
+// Joins each link to the one before it. A long chain has enough of these lines to hide any bar
+// that's drawn before them.
+fn draw_handovers(edit picture: Canvas, links: [Link], row_of: [Size], area: Strip) {
+  for at, link in links {
+    from = bar_strip(area, row_of[links[max(at - 1, 0)].step])
+    to = queue_strip(area, row_of[link.step])
+    picture.vertical_line("handover", link.ready, from.middle(), to.middle())
   }
 }
 
