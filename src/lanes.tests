@@ -41,3 +41,18 @@ test "each step is in its worker's lane, and covers no other" (sketches: Sketche
     }
   }
 }
+
+test "a step goes in the first of its worker's rows that's free" (sketches: Sketches) {
+  build = build_of(sketches, allow_bad_data: true)
+  layout = lay_out(build)
+  for lane in layout.lanes {
+    expect lane.steps.map(id => layout.row_of[id]).max() == lane.first_row + lane.row_count - 1
+    for at, id in lane.steps {
+      for row in lane.first_row..layout.row_of[id] {
+        expect lane.steps[..at].any(
+          other => layout.row_of[other] == row and build.steps[other].end > build.steps[id].start
+        )
+      }
+    }
+  }
+}

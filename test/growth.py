@@ -8,6 +8,13 @@ MAX_SLOWDOWN = 3.5  # for each step
 
 # Each gives the worker, start, end and needs of step n, in a log of `size` steps.
 SHAPES = {
+    "one after another": lambda n, size: f"w,{n},{n + 1},",
+    "all on the chain": lambda n, size: f"w{n % 8},{3 * n},{3 * n + 2}," + (f"s{n - 1}" if n else ""),
+    "all need one": lambda n, size: f"w{n % 8},{n},{n + 1}," + ("s0" if n else ""),
+    "one needs all": lambda n, size: (
+        f"w,{n},{n + 1}," if n else f"w,{size},{size}," + ";".join(f"s{k}" for k in range(1, size))
+    ),
+    "a worker for each": lambda n, size: f"w{n},{n},{size + n},",
     "side by side on one worker": lambda n, size: f"w,{n},{size + n},",
 }
 
