@@ -1,7 +1,7 @@
 import ./build { Step, Time }
 import ./build_log
 import ./made_up { Brief, Sketch, Sketches, build_from, build_of }
-import ./paint { color_of }
+import ./paint { color_of, style_of }
 import ./read_back { drawn, is_near, panel, x_of }
 import ./report
 import ./sample
@@ -334,5 +334,30 @@ test "no shape has an outline that's paler than it is" {
       outline = color_of(picture, class, "stroke") else continue
       expect outline.lightness() <= fill.lightness()
     }
+  }
+}
+
+test "the legend gives the fill of each kind of bar, and no two are the same" {
+  picture = svg(small_build(), 1400)
+  (top, some(panels)) = picture.cut_text("<text class='heading'") else panic("there are no panels")
+  var legend = Map<Text, Text>()
+  for entry in top.split_text("<rect class='") {
+    if entry.contains("<text class='note'") {
+      legend[read_back.labels(entry)[0]] =
+        style_of(picture, entry.cut('\'').0, "fill") else panic("a key has no fill")
+    }
+  }
+
+  expect Set.of(legend.values()).size == 5
+  for (meaning, class) in [
+    ("running, on the chain", "chain"),
+    ("running, on the chain", "chain-step"),
+    ("queued: ready, but not started", "queued"),
+    ("waiting for prerequisites", "blocked"),
+    ("running, off the chain", "step"),
+    ("tiny steps, merged", "merged"),
+  ] {
+    expect panels.contains("<rect class='{class}'")
+    expect style_of(picture, class, "fill") == legend[meaning]
   }
 }

@@ -8,7 +8,7 @@ pub fn Color.is_blue(self) -> Bool { @blue >= @red + 40 and @red < @green < @blu
 pub fn Color.lightness(self) -> Int { @red + @green + @blue }
 
 // Returns the value that the chart's style gives to a property of a class.
-fn style_of(picture: Str, class: Str, property: Str) -> Text? {
+pub fn style_of(picture: Str, class: Str, property: Str) -> Text? {
   rule = picture.cut_text("\n.{class} \{").1 else panic("{class} has no style")
   value = try rule.cut('}').0.cut_text(" {property}:").1
   value.cut(';').0.trim()
