@@ -60,6 +60,13 @@ pub fn arrange(build: Build, links: [Link], row_of: [Size], scale: Scale) -> Lis
     }
   }
 
+  // A merged bar hides no idle time that's a pixel long.
+  claim every bar in result {
+    every at in 1..bar.steps.size {
+      is_narrower(build.steps[bar.steps[at]].start - build.steps[bar.steps[at - 1]].end, 1, scale)
+    }
+  }
+
   on_chain = Set.of(links.map(link => link.step))
   can_merge = List.filled_by(build.steps.size, id => {
     is_tiny = build.steps[id].end - build.steps[id].start < scale.ms_to_fill(tiny_pixels)
@@ -83,6 +90,14 @@ spec fn are_apart(bars: [Bar], can_merge: [Bool], least_gap: Int) -> Bool {
   }
 }
 
+spec fn is_unbroken(build: Build, bar: Bar, least_gap: Int) -> Bool {
+  every at in 1..bar.steps.size {
+    bar.steps[at] < build.steps.size
+      and bar.steps[at - 1] < build.steps.size
+      and build.steps[bar.steps[at]].start - build.steps[bar.steps[at - 1]].end < least_gap
+  }
+}
+
 fn merge(
   build: Build,
   order: [StepId],
@@ -92,6 +107,7 @@ fn merge(
 ) -> List<Bar> {
   claim result.flat_map(bar => bar.steps) == order
   claim every bar in result { is_in_place(build, row_of, bar) }
+  claim every bar in result { is_unbroken(build, bar, visible_gap) }
   claim are_apart(result, can_merge, visible_gap)
   claim every bar in result {
     bar.steps.size == 1 or every id in bar.steps { can_merge[id] }
@@ -101,6 +117,7 @@ fn merge(
   for at, id in order {
     invariant bars.flat_map(bar => bar.steps) == order[..at]
     invariant every bar in bars { is_in_place(build, row_of, bar) }
+    invariant every bar in bars { is_unbroken(build, bar, visible_gap) }
     invariant are_apart(bars, can_merge, visible_gap)
     invariant every bar in bars {
       bar.steps.size == 1 or every each in bar.steps { can_merge[each] }
