@@ -63,7 +63,10 @@ crash.
 - No wait is negative. A flagged step is ready when it starts. Any other is ready just when its last
   prerequisite ends, or when the build begins if it has none.
 - Merging puts every step in exactly one bar. A step on the chain, or a flagged one, is alone in its
-  bar.
+  bar, though one tiny bar can still be drawn over another.
+- A bar is in its steps' row, from its first step's start to its last one's end. Only steps under 4
+  pixels wide are merged. Two that may be merged, and come one after the other in a row, are merged
+  just if they're under a pixel apart. Choosing the rows, and putting each in order, are only tested.
 - A step is flagged if, and only if, it starts before one of its prerequisites ends. There are as
   many warnings for it as there are such prerequisites. Their words, and printing them, are only
   tested.
@@ -86,10 +89,12 @@ crash.
 - The table that `chain` prints, which is compared with a plain version.
 - The SVG. For generated builds, the bars, flags and figures of the waterfall and the lanes are read
   back and compared with the chain and the log. The plots' shapes, peaks and averages are compared
-  with a census of each millisecond. Colors and the legend aren't tested.
+  with a census of each millisecond. The legend is compared with the bars' fills.
+- Which color ends up on top in the lanes, by a model of painting and not in a browser.
 - That the zero of the log's clock makes no difference, and that skewed clocks add no more to a
   chain step's queueing than they differ by.
-- The lanes' order and rows, and which of the other steps are merged.
+- The lanes' order and rows.
+- That `--out` doesn't overwrite the log.
 - Size: logs of 200,000 steps, and chains of 50,000, take about a second. Each step on the chain is
   drawn by itself, so a chain that long makes an SVG that's too heavy for a browser. One of 3,000
   opens in a few seconds.
