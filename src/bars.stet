@@ -110,7 +110,7 @@ fn merge(
   claim every bar in result { is_unbroken(build, bar, visible_gap) }
   claim are_apart(result, can_merge, visible_gap)
   claim every bar in result {
-    bar.steps.size == 1 or every id in bar.steps { can_merge[id] }
+    bar.steps.size == 1 or every id in bar.steps { can_merge.get(id) == true }
   }
 
   var bars = List<Bar>()
@@ -120,7 +120,7 @@ fn merge(
     invariant every bar in bars { is_unbroken(build, bar, visible_gap) }
     invariant are_apart(bars, can_merge, visible_gap)
     invariant every bar in bars {
-      bar.steps.size == 1 or every each in bar.steps { can_merge[each] }
+      bar.steps.size == 1 or every each in bar.steps { can_merge.get(each) == true }
     }
 
     step = build.steps[id]
