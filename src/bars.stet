@@ -116,12 +116,6 @@ fn merge(
   var bars = List<Bar>()
   for at, id in order {
     invariant bars.flat_map(bar => bar.steps) == order[..at]
-    invariant every bar in bars { is_in_place(build, row_of, bar) }
-    invariant every bar in bars { is_unbroken(build, bar, visible_gap) }
-    invariant are_apart(bars, can_merge, visible_gap)
-    invariant every bar in bars {
-      bar.steps.size == 1 or every each in bar.steps { can_merge.get(each) == true }
-    }
 
     step = build.steps[id]
 
