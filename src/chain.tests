@@ -36,6 +36,11 @@ test "a prerequisite that ran wholly after the step counts nothing" {
   expect chain_of(["a,w1,30,40,", "b,w2,0,60,a"]) == "a 0+0, b 0+60"
 }
 
+test "a stamp that ends with a long compile doesn't turn it into queueing" {
+  rows = ["compile,w1,0,600000,", "stamp,w1,600000,600000,", "link,w1,600000,660000,compile;stamp"]
+  expect chain_of(rows) == "compile 0+600000, link 0+60000"
+}
+
 test "if prerequisites tie for ending last, the chain takes the one that started later" {
   expect chain_of(["a,w1,0,30,", "b,w2,10,30,", "c,w3,30,60,a;b"]) == "b 10+20, c 0+30"
   expect chain_of(["a,w1,0,30,", "b,w2,10,30,", "c,w3,25,60,a;b"]) == "b 10+15, c 0+35"
