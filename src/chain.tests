@@ -1,6 +1,6 @@
 import ./build { Step }
 import ./build_log
-import ./made_up { Few, Sketches, build_from, build_of, log_of }
+import ./made_up { Few, Sketches, build_from, build_of, log_of, with_many_ties }
 
 // Describes each link as its step's name, then the time that it queued + the time that it ran.
 fn chain_of(rows: [Str]) -> Text {
@@ -70,6 +70,31 @@ test "in a log of good data, every tie goes to a step that started last" (sketch
     expect rivals.all(rival => (rival.end, rival.start) <= (chosen.end, chosen.start))
     rivals = chosen.needs.map(need => build.steps[need])
   }
+}
+
+fn those_that_ended_last(build: Build, ids: [StepId]) -> List<StepId> {
+  ids.filter(id => ids.all(other => build.steps[other].end <= build.steps[id].end))
+}
+
+fn all_ids(build: Build) -> List<StepId> { List.filled_by(build.steps.size, id => id) }
+
+test "in good data, no way of breaking the ties gives less queueing" (sketches: Sketches) {
+  build = build_log.parse(log_of(build_of(with_many_ties(sketches), allow_bad_data: false)))
+
+  // For each step, this has the total queueing of every chain that could lead up to it.
+  var totals = List<List<Int>>()
+  for step in build.steps {
+    ways = those_that_ended_last(build, step.needs).flat_map(need => {
+      totals[need].map(total => total + step.start - build.steps[need].end)
+    })
+
+    totals.push(
+      if step.needs.is_empty() { [step.start - build.start] } else { Set.of(ways).keys() }
+    )
+  }
+
+  expect those_that_ended_last(build, all_ids(build)).flat_map(id => totals[id]).min()
+    == find(build).sum(link => link.queued())
 }
 
 test "the longest possible build is exact" {

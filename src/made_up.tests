@@ -36,6 +36,16 @@ pub fn build_of(sketches: Sketches, allow_bad_data: Bool) -> Build {
   Build(steps)
 }
 
+// Makes most steps end together with another, as in a log that's kept in whole seconds.
+pub fn with_many_ties(take sketches: Sketches) -> Sketches {
+  for at in 0..sketches.size {
+    sketches[at].delay %= 2
+    sketches[at].duration %= 3
+  }
+
+  sketches
+}
+
 // Reads rows of step,worker,start,end,needs.
 pub fn build_from(rows: [Str]) -> Build {
   build_log.parse("step,worker,start,end,needs\n" + rows.join("\n")) catch e {
