@@ -41,6 +41,12 @@ test "a stamp that ends with a long compile doesn't turn it into queueing" {
   expect chain_of(rows) == "compile 0+600000, link 0+60000"
 }
 
+test "a flagged step that's off the chain doesn't change it" {
+  rows = ["gen,w2,0,10,", "a,w2,10,30,gen", "b,w1,7,30,", "c,w3,30,60,a;b", "x,w4,7,8,a"]
+  expect chain_of(rows[..4]) == "gen 0+10, a 0+20, c 0+30"
+  expect chain_of(rows) == "gen 0+10, a 0+20, c 0+30"
+}
+
 test "if prerequisites tie for ending last, the chain takes the one that started later" {
   expect chain_of(["a,w1,0,30,", "b,w2,10,30,", "c,w3,30,60,a;b"]) == "b 10+20, c 0+30"
   expect chain_of(["a,w1,0,30,", "b,w2,10,30,", "c,w3,25,60,a;b"]) == "b 10+15, c 0+35"
