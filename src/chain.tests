@@ -1,6 +1,7 @@
 import ./build { Step }
 import ./build_log
-import ./made_up { Few, Sketches, build_from, build_of, log_of, with_many_ties }
+import ./made_up { Brief, Few, Sketches, build_from, build_of, log_of, with_many_ties }
+import ./wording
 
 // Describes each link as its step's name, then the time that it queued + the time that it ran.
 fn chain_of(rows: [Str]) -> Text {
@@ -101,6 +102,65 @@ test "in good data, no way of breaking the ties gives less queueing" (sketches: 
 
   expect those_that_ended_last(build, all_ids(build)).flat_map(id => totals[id]).min()
     == find(build).sum(link => link.queued())
+}
+
+fn names_on_chain(log: Str) -> List<Text> {
+  build = build_log.parse(log)
+  find(build).map(link => build.steps[link.step].name)
+}
+
+// The new step may be flagged, and may start before any other.
+test "adding a step that nothing needs, and that ends before the finish, changes no chain" (
+  sketches: Sketches,
+  early_by: Few,
+  duration: Brief,
+  needs: List<Brief>,
+) {
+  build = build_of(with_many_ties(sketches), allow_bad_data: true)
+  log = log_of(build)
+  end = build.finish - 1 - early_by
+  names = needs.map(need => build.steps[need % build.steps.size].name).join(";")
+  expect names_on_chain(log + "extra,w0,{end - duration},{end},{names}") == names_on_chain(log)
+}
+
+// A plain model of the rule on ties, which keeps each step's whole trail.
+fn plain_trails(build: Build) -> List<List<StepId>> {
+  var trails = List<List<StepId>>()
+  for id, step in build.steps { trails.push(winning_trail(build, trails, step.needs) + [id]) }
+  trails
+}
+
+// Returns an empty trail if there are no rivals.
+fn winning_trail(build: Build, trails: [List<StepId>], rivals: [StepId]) -> List<StepId> {
+  var tied = those_that_ended_last(build, rivals)
+  least_queueing = tied.map(id => plain_queueing(build, trails[id])).min()
+  tied.retain(id => plain_queueing(build, trails[id]) == least_queueing)
+  most_steps = tied.map(id => trails[id].size).max()
+  tied.retain(id => trails[id].size == most_steps)
+  latest_start = tied.map(id => build.steps[id].start).max()
+  tied.retain(id => build.steps[id].start == latest_start)
+  winner = tied.max_by(id => build.steps[id].name.char_list()) else return []
+  trails[winner]
+}
+
+fn plain_queueing(build: Build, trail: [StepId]) -> Int {
+  trail.sum(id => {
+    ready = build.steps[id].needs.map(need => build.steps[need].end).max() else build.start
+    max(build.steps[id].start - ready, 0)
+  })
+}
+
+test "the chain and the tooltips break ties as a plain model does" (
+  sketches: Sketches,
+  allow_bad_data: Bool,
+) {
+  build = build_log.parse(log_of(build_of(with_many_ties(sketches), allow_bad_data)))
+  trails = plain_trails(build)
+  expect find(build).map(link => link.step) == winning_trail(build, trails, all_ids(build))
+  for id, trail in trails {
+    expect wording.step_details(build, id)[1].cut_text(", last for ").1
+      == trail.get(trail.size - 2).map(blocker => build.steps[blocker].name[..])
+  }
 }
 
 test "the longest possible build is exact" {
