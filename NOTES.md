@@ -2,8 +2,6 @@
 
 ## Open questions about the spec
 1. **Should a chain step that's covered by another be shown some other way?** Two tiny ones at the same spot in a lane each have a bar, but only the briefer can be seen or hovered over. If the chain has over 20 steps, the waterfall may not name the other either, so only `chain` shows it. Is that "merged away"? The top bar's tooltip could name the steps under it, or the waterfall could list every step.
-2. **Should a tie go to the step that queued least?** It goes to the one that started later. With `compile,w1,0,600000,` and `stamp,w2,600000,600000,`, a step that needs both gets a chain with ten minutes of queueing and no compile. Preferring the one that queued least would show the compile, and would change answers for good data.
-3. **Should bad data off the chain be able to change a tie?** With `a,w2,10,30,`, `b,w1,7,30,` and `c,w3,30,60,a;b`, the chain is a, c. Adding the flagged row `x,w4,7,8,a` makes it b, c. Breaking ties by start and name, wherever neither step needs the other, would keep a. It's left because ties were to stay as they are.
 
 ## Rules that must always hold
 1. The chain's running and waiting times add up to the build's length, to the millisecond, and none is negative.
@@ -12,18 +10,19 @@
 4. A step on the chain is never merged away, and merging loses no other step.
 5. Every step that's recorded as starting before a prerequisite ended is flagged as bad data, and no other step is.
 6. The plot counts each busy worker once, and each waiting step once, as either queued or waiting for a prerequisite.
+7. In good data, no other way of breaking the ties gives a chain with less queueing.
+8. Adding a step that nothing needs, and that ends before the build does, never changes which steps are on the chain, even if it's flagged.
 
 ## Other rules
 - A log is refused if it has no steps, a blank or repeated step name, a blank worker, a semicolon in a step's name, a step that ends before it starts, a prerequisite that isn't in the log, or a cycle of prerequisites.
 - Columns are found by name, in any order or case, and other columns are ignored, but no two may share a name. Spaces around a cell or a prerequisite's name are dropped, but a space outside a cell's quotes is refused.
 - A time in milliseconds has at most 15 digits. A timestamp loses whatever is finer than a millisecond, and a leap second (:60) is read as the second after it.
-- The order of the rows never changes the output. If steps tie for ending last, in the build or among a step's prerequisites, in good data the chain takes the one that started later, so a step that takes no time can be on it.
-- In any data, such a tie goes to the later step in this order: by start, end and name, with each step's prerequisites moved ahead of it.
+- The order of the rows never changes the output.
 - The chain follows prerequisites alone, and never the step that held a worker.
 - A step on the chain that counts nothing is still listed, highlighted and unmerged, at its recorded time in its lane.
 - In `chain`, "ready at" is never later than the next step's, (idle) covers only counted queueing, and "ran N ms more" is left out at 0.
 - The chart's summary, its waterfall and the chain's queueing in the lanes show what `chain` counts. The lanes' bars and the plots show recorded times.
-- A tooltip gives the recorded times. A chain step's adds a line with what the chain counts, if that differs.
+- A tooltip gives the recorded times, and its "last for" breaks ties as the chain does. A chain step's adds a line with what the chain counts, if that differs.
 - A step is tiny if it's under 4 pixels wide. Tiny steps merge if they're next to each other in one row, under a pixel apart.
 - In the lanes, a step on the chain is at least 3 pixels wide, and is painted over any longer step. Two tiny ones at the same spot still overlap, but each has its own bar.
 - In the lanes, only the chain's steps are a strong red. The paler lines that join them go under every bar. No outline is paler than its shape, so a crowd of bars or flags stays visible.

@@ -29,6 +29,16 @@ ready, and **queues** until it starts **running**. The build starts when its fir
 chain is traced backward from the step that ended last, each time to the prerequisite that ended
 last.
 
+A step's **trail** is the chain traced backward from that step, including itself. When steps tie for
+ending last, in the build or among a step's prerequisites, the chain takes:
+
+1. the one whose trail has the least queueing in total;
+2. then the one whose trail has more steps, so a step that takes no time can be on the chain;
+3. then the one that started later;
+4. then the one whose name sorts last, by character code.
+
+Here a step's queueing is its recorded start less the time when it was ready, even in bad data.
+
 If workers' clocks differ, a step can be recorded as starting before a prerequisite ended. It's
 flagged as bad data, and is ready when it starts. The chain still goes through that prerequisite,
 but each step counts only the queueing and running that lie before the next one's "ready at". The
@@ -57,9 +67,8 @@ crash.
 - The chain ends with a step that ended last. Even in bad data, it follows the prerequisite that
   ended last, back to a step that has none, and counts no time before a step's last prerequisite
   ends as that step's queueing.
-- A tie for ending last, in the build or among prerequisites, goes to the step that's later in the
-  reader's order, which NOTES.md gives. If that's in order of start, it goes to one that started
-  last. That good data is read in order of start is only tested.
+- A tie for ending last, in the build or among prerequisites, is broken by the four rules above, in
+  good and bad data alike.
 - No wait is negative. A flagged step is ready when it starts. Any other is ready just when its last
   prerequisite ends, or when the build begins if it has none.
 - Merging puts every step in exactly one bar. A step on the chain, or a flagged one, is alone in its

@@ -12,11 +12,19 @@ pub type StepId = Size
 pub data Step { name: Text, worker: Text, start: Time, end: Time, needs: List<StepId> = [] }
   where start <= end
 
+// The chain traced backward from a step, including the step itself.
+pub data Trail {
+  blocker: StepId?,
+  queued: i128,  // as recorded. Bad data can count the same time often enough to overflow an Int
+  size: Size,
+}
+
 // Every step comes after its prerequisites, so following them always comes to an end.
 pub type Build {
   pub readonly steps: List<Step>,
   pub readonly start: Time,
   pub readonly finish: Time,
+  pub readonly trails: List<Trail>,
 }
   claim every id, step in @steps {
     every need in step.needs { need < id }
@@ -24,6 +32,31 @@ pub type Build {
   claim every step in @steps { @start <= step.start and step.end <= @finish }
   claim any step in @steps { step.start == @start }
   claim any step in @steps { step.end == @finish }
+  claim @trails.size == @steps.size
+  claim every id in 0..@steps.size { has_right_trail(@steps, @trails, @start, id) }
+
+// Whether the chain would take step `a` in preference to step `b`.
+pub spec fn beats(steps: [Step], trails: [Trail], a: Int, b: Int) -> Bool {
+  if steps[a].end != steps[b].end { return steps[a].end > steps[b].end }
+  if trails[a].queued != trails[b].queued { return trails[a].queued < trails[b].queued }
+  if trails[a].size != trails[b].size { return trails[a].size > trails[b].size }
+  if steps[a].start != steps[b].start { return steps[a].start > steps[b].start }
+  steps[a].name > steps[b].name
+}
+
+// The trail adds its own step to the trail of a prerequisite that no other beats, if it has any.
+pub spec fn has_right_trail(steps: [Step], trails: [Trail], start: Time, id: Int) -> Bool {
+  (step, trail) = (steps[id], trails[id])
+  if trail.blocker is some(blocker) {
+    blocker < id
+      and step.needs.has(blocker)
+      and trail.queued == trails[blocker].queued + max(step.start - steps[blocker].end, 0)
+      and trail.size == trails[blocker].size + 1
+      and every need in step.needs { not beats(steps, trails, need, blocker) }
+  } else {
+    step.needs.is_empty() and trail.queued == step.start - start and trail.size == 1
+  }
+}
 
 pub fn Build.new(take steps: List<Step>) -> Build {
   require steps.size > 0
@@ -35,16 +68,60 @@ pub fn Build.new(take steps: List<Step>) -> Build {
 
   start = steps.min_by(step => step.start)?.start else panic("there's at least one step")
   finish = steps.max_by(step => step.end)?.end else panic("there's at least one step")
-  Build { steps, start, finish }
+  trails = measure_trails(steps, start)
+  Build { steps, start, finish, trails }
+}
+
+// Each trail extends an earlier one, so none has to be traced.
+fn measure_trails(steps: [Step], start: Time) -> List<Trail> {
+  proved require every id, step in steps {
+    every need in step.needs { need < id }
+  }
+
+  claim result.size == steps.size
+  claim every id in 0..steps.size { has_right_trail(steps, result, start, id) }
+
+  var trails = List<Trail>()
+  for id, step in steps {
+    invariant trails.size == id
+    invariant every earlier in 0..id { has_right_trail(steps, trails, start, earlier) }
+
+    trail = if last_among(steps, trails, step.needs) is some(blocker) {
+      queued = trails[blocker].queued + max(step.start - steps[blocker].end, 0)
+      Trail { blocker, queued, size: trails[blocker].size + 1 }
+    } else {
+      Trail { blocker: none, queued: step.start - start, size: 1 }
+    }
+
+    trails.push(trail)
+  }
+
+  trails
+}
+
+// Returns the step that ended last. A tie mustn't depend on the steps' positions, which an
+// unrelated step can change.
+fn last_among(steps: [Step], trails: [Trail], ids: [StepId]) -> StepId? {
+  proved require every id in ids { id < trails.size <= steps.size }
+  claim if result is some(last) {
+    ids.has(last) and every id in ids { not beats(steps, trails, id, last) }
+  } else {
+    ids.is_empty()
+  }
+
+  ids.max_by(id => {
+    (steps[id].end, -trails[id].queued, trails[id].size, steps[id].start, steps[id].name[..])
+  })
 }
 
 pub fn Build.length(self) -> Int { @finish - @start }
 
-// The reader puts good data in this order.
-pub spec fn Build.is_in_order_of_start(self) -> Bool {
-  every later in 0..@steps.size {
-    every earlier in 0..later { @steps[earlier].start <= @steps[later].start }
-  }
+pub fn Build.last_to_end(self) -> StepId {
+  claim result < @steps.size and @steps[result].end == @finish
+  claim every id in 0..@steps.size { not beats(@steps, @trails, id, result) }
+
+  last_among(@steps, @trails, List.filled_by(@steps.size, id => id))
+    else panic("there's at least one step")
 }
 
 // Returns the prerequisite that ended last, even if the step is recorded as starting before it.
@@ -55,12 +132,11 @@ pub fn Build.blocker(self, id: StepId) -> StepId? {
     result is some(blocker) and @steps[need].end <= @steps[blocker].end
   }
 
-  // A tie goes to the later step.
   claim every need in @steps[id].needs {
-    if result is some(blocker) and @steps[need].end == @steps[blocker].end { need <= blocker }
+    result is some(blocker) and not beats(@steps, @trails, need, blocker)
   }
 
-  @steps[id].needs.max_by(need => (@steps[need].end, need))
+  @trails[id].blocker
 }
 
 // Returns when the step stopped waiting for its prerequisites, and began to queue.

@@ -57,7 +57,7 @@ fn to_build(take rows: List<Row>) -> Build {
 
   if rows.is_empty() { fail Unusable { message: "the log has no steps" } }
 
-  // Ties are broken by a step's position, which mustn't depend on the order of the rows.
+  // Steps are drawn and flagged by position, which mustn't depend on the order of the rows.
   rows.sort_by(row => (row.start, row.end, row.name[..]))
   Build(in_dependency_order(rows, find_needs(rows)))
 }

@@ -1,5 +1,5 @@
 import random
-import ./made_up { Brief, Few }
+import ./made_up { Brief, Few, Sketches, build_of, log_of }
 
 const header = "step,worker,start,end,needs\n"
 
@@ -22,6 +22,11 @@ test "a prerequisite can be on a later row, and is only counted once" {
 test "a prerequisite comes first even if it's recorded as running later" {
   steps = parse(header + "a,w,0,5,b\nb,w,7,9,\n").steps
   expect steps.map(step => "{step.name} {step.needs}") == ["b []", "a [0]"]
+}
+
+test "good data is read in order of start" (sketches: Sketches) {
+  build = parse(log_of(build_of(sketches, allow_bad_data: false)))
+  expect build.steps.map(step => step.start).is_sorted()
 }
 
 test "columns are found by name, as a spreadsheet might save them" {

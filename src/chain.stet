@@ -1,5 +1,5 @@
 // The chain of steps that set the finish time.
-import ./build { Build, StepId, Time }
+import ./build { Build, StepId, Time, beats }
 
 // One step's part of the chain: it queued from `ready` to `start`, and ran from then to `until`.
 // These are the step's own times, except that none is later than the next link's `ready`. In bad
@@ -49,28 +49,20 @@ pub fn find(build: Build) -> List<Link> {
     }
   }
 
-  // A tie for ending last goes to the later step, so a final step that takes no time isn't left off
-  // in favor of one that it needs.
-  claim result.last() is some(last) and every id, step in build.steps {
-    if step.end == build.finish { id <= last.step and not step.needs.has(last.step) }
+  // A final step that takes no time isn't left off in favor of one that it needs.
+  claim result.last() is some(last) and every step in build.steps {
+    if step.end == build.finish { not step.needs.has(last.step) }
   }
 
-  // If the steps are in order of start, then either kind of tie goes to one that started last.
-  claim if build.is_in_order_of_start() {
-    every step in build.steps {
-      if step.end == build.finish {
-        step.start <= build.steps[result[result.size - 1].step].start
-      }
-    }
+  // No step that the chain passes over, in the build or among prerequisites, beats the one it
+  // takes.
+  claim every id in 0..build.steps.size {
+    not beats(build.steps, build.trails, id, result[result.size - 1].step)
   }
 
-  claim if build.is_in_order_of_start() {
-    every i in 1..result.size {
-      every need in build.steps[result[i].step].needs {
-        if build.steps[need].end == build.steps[result[i - 1].step].end {
-          build.steps[need].start <= build.steps[result[i - 1].step].start
-        }
-      }
+  claim every i in 1..result.size {
+    every need in build.steps[result[i].step].needs {
+      not beats(build.steps, build.trails, need, result[i - 1].step)
     }
   }
 
@@ -81,7 +73,7 @@ pub fn find(build: Build) -> List<Link> {
     }
   }
 
-  var links = List<Link>(), until = build.finish, step = last_to_end(build)
+  var links = List<Link>(), until = build.finish, step = build.last_to_end()
   loop {
     decreases step
     invariant step < build.steps.size and build.start <= until <= build.steps[step].end
@@ -100,7 +92,7 @@ pub fn find(build: Build) -> List<Link> {
       until == build.finish
     }
 
-    invariant (links.first()?.step else step) == last_to_end(build)
+    invariant (links.first()?.step else step) == build.last_to_end()
 
     ready = min(build.ready(step), until)
     links.push(Link { step, ready, start: min(build.steps[step].start, until), until })
@@ -109,15 +101,4 @@ pub fn find(build: Build) -> List<Link> {
   }
 
   links.reversed()
-}
-
-// On a tie this is the later step, so that a final step that takes no time is on the chain.
-fn last_to_end(build: Build) -> StepId {
-  claim result < build.steps.size and build.steps[result].end == build.finish
-  claim every id, step in build.steps {
-    if step.end == build.finish { id <= result }
-  }
-
-  build.steps.find_last_where(step => step.end == build.finish)
-    else panic("some step ends at the finish")
 }

@@ -1,6 +1,7 @@
-import ./build { Step }
+import ./build { Step, max_time }
 import ./build_log
 import ./made_up { Brief, Few, Sketches, build_from, build_of, log_of, with_many_ties }
+import ./plain_chain { all_ids, those_that_ended_last }
 import ./wording
 
 // Describes each link as its step's name, then the time that it queued + the time that it ran.
@@ -48,13 +49,22 @@ test "a flagged step that's off the chain doesn't change it" {
   expect chain_of(rows) == "gen 0+10, a 0+20, c 0+30"
 }
 
-test "if prerequisites tie for ending last, the chain takes the one that started later" {
-  expect chain_of(["a,w1,0,30,", "b,w2,10,30,", "c,w3,30,60,a;b"]) == "b 10+20, c 0+30"
-  expect chain_of(["a,w1,0,30,", "b,w2,10,30,", "c,w3,25,60,a;b"]) == "b 10+15, c 0+35"
+test "if prerequisites tie for ending last, the chain takes the trail that queued least" {
+  expect chain_of(["a,w1,0,30,", "b,w2,10,30,", "c,w3,30,60,a;b"]) == "a 0+30, c 0+30"
+  expect chain_of(["a,w1,0,30,", "b,w2,10,30,", "c,w3,25,60,a;b"]) == "a 0+25, c 0+35"
 }
 
-test "if steps tie for ending last, the chain takes the one that started later" {
-  expect chain_of(["late,w1,10,30,", "soon,w2,0,30,"]) == "late 10+20"
+test "if steps tie for ending last, the chain takes the trail that queued least" {
+  expect chain_of(["late,w1,10,30,", "soon,w2,0,30,"]) == "soon 0+30"
+}
+
+test "if the trails queued equally, it takes the one with more steps" {
+  expect chain_of(["a,w1,0,1,", "b,w1,1,2,a", "c,w1,2,30,b", "y,w2,0,20,", "z,w2,20,30,y"])
+    == "a 0+1, b 0+1, c 0+28"
+}
+
+test "if they have as many steps too, it takes the step that started later" {
+  expect chain_of(["a,w1,0,20,", "b,w1,20,30,a", "y,w2,0,10,", "z,w2,10,30,y"]) == "a 0+20, b 0+10"
 }
 
 test "if they started together too, it takes the one whose name sorts last" {
@@ -62,28 +72,28 @@ test "if they started together too, it takes the one whose name sorts last" {
   expect chain_of(["b,w1,0,30,", "a,w2,0,30,", "c,w3,30,60,b;a"]) == "b 0+30, c 0+30"
 }
 
+test "names sort by character code" {
+  (earlier, later) = each(("Z", "a"), ("s10", "s9"), ("a", "a b"), ("z", "é"), ("～", "😀"))
+  expect chain_of(["{earlier},w1,0,30,", "{later},w2,0,30,"]) == "{later} 0+30"
+}
+
 test "in bad data, a step still wins a tie with one that it needs" {
   expect chain_of(["a,w1,10,30,", "b,w2,0,30,a"]) == "a 0+0, b 0+30"
 }
 
-// The claims on ties suppose that the steps are in order of start, and this is what checks it.
-test "in a log of good data, every tie goes to a step that started last" (sketches: Sketches) {
-  build = build_log.parse(log_of(build_of(sketches, allow_bad_data: false)))
-  expect build.steps.map(step => step.start).is_sorted()
-
-  var rivals = copy build.steps
-  for link in reverse find(build) {
-    chosen = build.steps[link.step]
-    expect rivals.all(rival => (rival.end, rival.start) <= (chosen.end, chosen.start))
-    rivals = chosen.needs.map(need => build.steps[need])
+test "a trail's queueing is exact even if it doesn't fit in 64 bits" {
+  // Every other step queues for almost the whole build, and the next is flagged.
+  late = max_time - 1
+  var rows: List<Text> = ["s0,w,-{max_time},-{max_time},"]
+  for n in 1..10_000 {
+    time = if n % 2 == 0 { -max_time } else { late }
+    rows.push("s{n},w,{time},{time},s{n - 1}")
   }
-}
 
-fn those_that_ended_last(build: Build, ids: [StepId]) -> List<StepId> {
-  ids.filter(id => ids.all(other => build.steps[other].end <= build.steps[id].end))
+  rows.push("rival,w,0,{late},")
+  rows.push("link,w,{late},{max_time},s9999;rival")
+  expect chain_of(rows.map(row => row[..])) == "rival {max_time}+{late}, link 0+1"
 }
-
-fn all_ids(build: Build) -> List<StepId> { List.filled_by(build.steps.size, id => id) }
 
 test "in good data, no way of breaking the ties gives less queueing" (sketches: Sketches) {
   build = build_log.parse(log_of(build_of(with_many_ties(sketches), allow_bad_data: false)))
@@ -123,41 +133,13 @@ test "adding a step that nothing needs, and that ends before the finish, changes
   expect names_on_chain(log + "extra,w0,{end - duration},{end},{names}") == names_on_chain(log)
 }
 
-// A plain model of the rule on ties, which keeps each step's whole trail.
-fn plain_trails(build: Build) -> List<List<StepId>> {
-  var trails = List<List<StepId>>()
-  for id, step in build.steps { trails.push(winning_trail(build, trails, step.needs) + [id]) }
-  trails
-}
-
-// Returns an empty trail if there are no rivals.
-fn winning_trail(build: Build, trails: [List<StepId>], rivals: [StepId]) -> List<StepId> {
-  var tied = those_that_ended_last(build, rivals)
-  least_queueing = tied.map(id => plain_queueing(build, trails[id])).min()
-  tied.retain(id => plain_queueing(build, trails[id]) == least_queueing)
-  most_steps = tied.map(id => trails[id].size).max()
-  tied.retain(id => trails[id].size == most_steps)
-  latest_start = tied.map(id => build.steps[id].start).max()
-  tied.retain(id => build.steps[id].start == latest_start)
-  winner = tied.max_by(id => build.steps[id].name.char_list()) else return []
-  trails[winner]
-}
-
-fn plain_queueing(build: Build, trail: [StepId]) -> Int {
-  trail.sum(id => {
-    ready = build.steps[id].needs.map(need => build.steps[need].end).max() else build.start
-    max(build.steps[id].start - ready, 0)
-  })
-}
-
 test "the chain and the tooltips break ties as a plain model does" (
   sketches: Sketches,
   allow_bad_data: Bool,
 ) {
   build = build_log.parse(log_of(build_of(with_many_ties(sketches), allow_bad_data)))
-  trails = plain_trails(build)
-  expect find(build).map(link => link.step) == winning_trail(build, trails, all_ids(build))
-  for id, trail in trails {
+  expect find(build).map(link => link.step) == plain_chain.steps(build)
+  for id, trail in plain_chain.trails(build) {
     expect wording.step_details(build, id)[1].cut_text(", last for ").1
       == trail.get(trail.size - 2).map(blocker => build.steps[blocker].name[..])
   }

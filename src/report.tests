@@ -1,17 +1,18 @@
-import ./build { Step }
+import ./build { Step, StepId }
 import ./made_up { Sketches, build_of }
+import ./plain_chain
 
 fn figures(queued: Int, idle: Int, running: Int) -> Text {
   "{queued.with_commas()} ({idle.with_commas()}) {running.with_commas()}"
 }
 
 // Works out the words in each row of the table from README.md's rules, a millisecond at a time.
-fn plain_rows(steps: [Step]) -> List<Text> {
+fn plain_rows(steps: [Step], on_chain: [StepId]) -> List<Text> {
   begins = steps.map(step => step.start).min() else panic("there are steps")
   var cutoff = steps.map(step => step.end).max() else panic("there are steps")
-  var candidates = List.filled_by(steps.size, id => id), rows = List<Text>()
+  var rows = List<Text>()
   var all_queued = 0, all_idle = 0, all_running = 0
-  while candidates.max_by(id => (steps[id].end, id)) is some(id) {
+  for id in reverse on_chain {
     step = steps[id]
     var queued = 0, idle = 0, running = 0
     for now in begins..cutoff {
@@ -41,7 +42,6 @@ fn plain_rows(steps: [Step]) -> List<Text> {
     all_queued += queued
     all_idle += idle
     all_running += running
-    candidates = step.needs.map(need => Int(need))
   }
 
   rows + [
@@ -56,5 +56,5 @@ test "the table is the one that a plain version works out" (sketches: Sketches) 
   build = build_of(sketches, allow_bad_data: true)
   lines = text(build).lines()
   rows: List<Text> = lines[3..lines.size - 1].map(line => line.words().list().join(" "))
-  expect rows == plain_rows(build.steps)
+  expect rows == plain_rows(build.steps, plain_chain.steps(build))
 }
