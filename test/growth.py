@@ -16,6 +16,10 @@ SHAPES = {
     ),
     "a worker for each": lambda n, size: f"w{n},{n},{size + n},",
     "side by side on one worker": lambda n, size: f"w,{n},{size + n},",
+    "a tie at each step of the chain": lambda n, size: (
+        f"w{n % 4},{n // 4},{n // 4 + 1}," + ";".join(f"s{n - n % 4 - k}" for k in (1, 2, 3, 4) if n >= 4)
+    ),
+    "one chain that all ties for the finish": lambda n, size: "w,0,0," + (f"s{n - 1}" if n else ""),
 }
 
 
