@@ -69,6 +69,7 @@ crash.
   ends as that step's queueing.
 - A tie for ending last, in the build or among prerequisites, is broken by the four rules above, in
   good and bad data alike.
+- In good data, no other way of breaking the ties gives a chain with less queueing.
 - No wait is negative. A flagged step is ready when it starts. Any other is ready just when its last
   prerequisite ends, or when the build begins if it has none.
 - Merging puts every step in exactly one bar. A step on the chain, or a flagged one, is alone in its

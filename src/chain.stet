@@ -1,4 +1,6 @@
 // The chain of steps that set the finish time.
+part proofs/chain
+
 import ./build { Build, StepId, Time, beats }
 
 // One step's part of the chain: it queued from `ready` to `start`, and ran from then to `until`.
