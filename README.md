@@ -70,6 +70,8 @@ crash.
 - A tie for ending last, in the build or among prerequisites, is broken by the four rules above, in
   good and bad data alike.
 - In good data, no other way of breaking the ties gives a chain with less queueing.
+- Adding steps that nothing needs, and that end before the build does, never changes which steps are
+  on the chain, even if they're flagged.
 - No wait is negative. A flagged step is ready when it starts. Any other is ready just when its last
   prerequisite ends, or when the build begins if it has none.
 - Merging puts every step in exactly one bar. A step on the chain, or a flagged one, is alone in its
