@@ -104,6 +104,15 @@ test "a tiny step that queued for minutes is among the longest" {
   expect table[19..21] == [["stamp", "300,000", "2"], ["6 other steps", "0", "6,000"]]
 }
 
+test "two tiny steps at the same spot on a long chain are both named" {
+  var rows: List<Text> = ["s0,w,0,60000,"]
+  for n in 1..20 { rows.push("s{n},w,{n * 60_000},{(n + 1) * 60_000},s{n - 1}") }
+  rows.push("write stamp,w,1200000,1200005,s19")
+  rows.push("touch done,w,1200005,1200010,write stamp")
+  texts = read_back.labels(svg(build_from(rows.map(row => row[..])), 1400))
+  expect texts.last_items(3) == ["The chain&#39;s other steps", "write stamp", "touch done"]
+}
+
 test "the waterfall's bar ends where the chain stops counting, and the lane's where the step did" {
   picture = svg(build_from(["a,w1,0,5000,", "b,w2,3000,9800,a"]), 1400)
   expect drawn(panel(picture, "The chain"), "chain").map(bar => (bar.x, bar.width))
