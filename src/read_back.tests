@@ -20,7 +20,7 @@ pub fn drawn(markup: Str, class: Str) -> List<Drawn> {
     x: attribute(element, "x"),
     y: attribute(element, "y"),
     width: attribute(element, "width"),
-    tip: element.cut_text("</title>").0.cut_text("<title>").1 else panic("there's no tooltip"),
+    tip: tip_of(element),
   })
 }
 
@@ -39,7 +39,26 @@ pub fn Drawn.spans(self, build: Build, from: Int, to: Int, min_width: F64 = 0.0)
 
 // Returns the text of each label, in order.
 pub fn labels(markup: Str) -> List<Text> {
-  markup.split_text("<text ").list()[1..].map(element => {
-    "{element.cut('<').0.cut('>').1 else panic("there's no text in {element}")}"
+  markup.split_text("<text ").list()[1..].map(element => text_of(element))
+}
+
+// A label that has a tooltip, and a width that doesn't depend on the font.
+pub data Named { x: F64, y: F64, width: F64, text: Text, tip: Text }
+
+pub fn named(markup: Str) -> List<Named> {
+  markup.split_text("<text class='name'").list()[1..].map(element => Named {
+    x: attribute(element, "x"),
+    y: attribute(element, "y"),
+    width: attribute(element, "textLength"),
+    text: text_of(element),
+    tip: tip_of(element),
   })
+}
+
+fn text_of(element: Str) -> Text {
+  element.cut('<').0.cut('>').1 else panic("there's no text in {element}")
+}
+
+fn tip_of(element: Str) -> Text {
+  element.cut_text("</title>").0.cut_text("<title>").1 else panic("there's no tooltip")
 }
