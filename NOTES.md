@@ -1,7 +1,7 @@
 # Notes
 
 ## Open questions about the spec
-1. **Should a chain step that's covered by another be shown some other way?** Two tiny ones at the same spot in a lane each have a bar, but only the briefer can be seen or hovered over. If the chain has over 20 steps, the waterfall may not name the other either, so only `chain` shows it. Is that "merged away"? The top bar's tooltip could name the steps under it, or the waterfall could list every step.
+None.
 
 ## Rules that must always hold
 1. The chain's running and waiting times add up to the build's length, to the millisecond, and none is negative.
@@ -12,6 +12,7 @@
 6. The plot counts each busy worker once, and each waiting step once, as either queued or waiting for a prerequisite.
 7. In good data, no other way of breaking the ties gives a chain with less queueing.
 8. Adding a step that nothing needs, and that ends before the build does, never changes which steps are on the chain, even if it's flagged.
+9. Every step on the chain is named in the chart, either in the waterfall or under "The chain's other steps", and never in both.
 
 ## Other rules
 - A log is refused if it has no steps, a blank or repeated step name, a blank worker, a semicolon in a step's name, a step that ends before it starts, a prerequisite that isn't in the log, or a cycle of prerequisites.
@@ -27,6 +28,8 @@
 - In the lanes, a step on the chain is at least 3 pixels wide, and is painted over any longer step. Two tiny ones at the same spot still overlap, but each has its own bar.
 - In the lanes, only the chain's steps are a strong red. The paler lines that join them go under every bar. No outline is paler than its shape, so a crowd of bars or flags stays visible.
 - The waterfall names the chain's 20 longest steps, by counted time, and totals the others in one row. The lanes and the `chain` command have every one.
+- "The chain's other steps" is in the chain's order, several to a line, and is never cut short. Each name is on a patch of its own, is shortened as in the waterfall, and has the tooltip that its waterfall bar would have had.
+- No names in that section overlap or leave the picture. Each is stretched or squeezed to the width that it would have in a terminal, whatever the reader's fonts.
 - A worker may run steps side by side. That isn't bad data: it gets more rows, and counts as one busy worker.
 - Workers are sorted by name, and by the value of a number at the name's end.
 - Each plot has its own scale, and shows the average over each pixel. A count of 1 or more is at least 2 pixels high.

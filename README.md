@@ -2,8 +2,10 @@
 
 `buildwait` turns a build's log into an SVG trace chart. It shows the chain of steps that set the
 finish time, with each one's dependency wait, queueing and running time. Below that are all the
-steps by worker, with tiny ones merged, and then a plot of busy workers against waiting steps. In a
-browser, hover over a bar for its details.
+steps by worker, with tiny ones merged, and then a plot of busy workers against waiting steps. If
+the chain has over 20 steps, the waterfall at the top has the 20 longest, and the rest are named at
+the end, under "The chain's other steps". In a browser, hover over a bar or one of those names for
+its details.
 
     stet build -o tmp/buildwait
 
@@ -102,6 +104,8 @@ crash.
 - The SVG. For generated builds, the bars, flags and figures of the waterfall and the lanes are read
   back and compared with the chain and the log. The plots' shapes, peaks and averages are compared
   with a census of each millisecond. The legend is compared with the bars' fills.
+- That the chart names each step on the chain just once, in the waterfall or under "The chain's other
+  steps". That section's order, tooltips and spacing are read back too.
 - Which color ends up on top in the lanes, by a model of painting and not in a browser.
 - That the zero of the log's clock makes no difference, and that skewed clocks add no more to a
   chain step's queueing than they differ by.

@@ -17,6 +17,10 @@ const style: Html = embed "style.html"
 // The width of a character in the style's `name` class, which is monospaced.
 const name_char_width = 6.7
 
+const tag_line_height = 22
+const tag_padding = 6
+const tag_gap = 12
+
 // So many milliseconds are drawn across so many pixels.
 pub data Scale { ms: Size, pixels: Size } where ms > 0 and pixels > 0
 
@@ -110,8 +114,7 @@ pub fn Canvas.label(edit self, class: Str, x: Int, y: Int, text: Str) {
 
 // Names a row, to the left of the plot.
 pub fn Canvas.row_name(edit self, strip: Strip, name: Str) {
-  room = F64(plot_left - margin - 8)
-  @label("name end", plot_left - 8, strip.middle(), shortened(name, columns_in(room)))
+  @label("name end", plot_left - 8, strip.middle(), short_name(name))
 }
 
 // Writes a name on a span, if enough of it fits to be useful.
@@ -125,6 +128,40 @@ pub fn Canvas.span_name(edit self, class: Str, from: Int, to: Int, strip: Strip,
 // Writes a line that may be as wide as the picture.
 pub fn Canvas.wide_line(edit self, left: Int, strip: Strip, text: Str) {
   @label("name", left, strip.middle(), shortened(text, columns_in(F64(@figures_right() - left))))
+}
+
+// A name, and the lines of its tooltip.
+pub data Tag { name: Text, tips: List<Text> }
+
+// Writes the names from left to right, on as many lines as they need. Each is on a patch of its
+// own, since names have spaces.
+pub fn Canvas.tags(edit self, tags: [Tag]) {
+  var left = margin, line = @next_strip(tag_line_height)
+  for tag in tags {
+    name = short_name(tag.name)
+    name_width = pixels_for(max(unicode.display_width(name), 1))
+    width = name_width + 2 * tag_padding
+    if left + width > @width - margin {
+      left = margin
+      line = @next_strip(tag_line_height)
+    }
+
+    @box("band", left, width, Strip { top: line.top + 2, height: line.height - 4 })
+
+    // textLength holds a name to its room, even if the reader's font has wider characters. It
+    // would stretch a name whose spaces had been collapsed, so they're preserved.
+    @add(
+      "<text class='name' x='{left + tag_padding}' y='{line.middle() + 4}' textLength='{name_width}' lengthAdjust='spacingAndGlyphs' xml:space='preserve'>{name}{tooltip(tag.tips)}</text>"
+    )
+    left += width + tag_gap
+  }
+}
+
+// Shortens a name to fit to the left of the plot.
+fn short_name(name: Str) -> Text { shortened(name, columns_in(F64(plot_left - margin - 8))) }
+
+fn pixels_for(columns: Int) -> Int {
+  (F64(columns) * name_char_width).ceil().to_int() else panic("a name has few columns")
 }
 
 fn columns_in(pixels: F64) -> Int { (pixels / name_char_width).to_int_clamped(0, 1000) }

@@ -1,11 +1,12 @@
-// Draws the chain as a waterfall, beside its times in exact milliseconds.
+// Draws the chain as a waterfall, beside its times in exact milliseconds, and names the steps that
+// the waterfall leaves out.
 import ./build { Build }
-import ./canvas { Canvas, Strip }
+import ./canvas { Canvas, Strip, Tag }
 import ./chain { Link }
 import ./wording
 
-// A longer chain lists just its longest links here. All of them are drawn in the last row, and in
-// the workers' lanes.
+// In a longer chain, just the longest links get a row. All of them are drawn in the last row, and
+// in the workers' lanes.
 const max_listed = 20
 
 const row_height = 18
@@ -68,6 +69,17 @@ pub fn draw(edit picture: Canvas, build: Build, links: [Link]) {
 
   strip = begin_row(edit picture, "total {build.length().with_commas()} ms", links, "name strong")
   draw_together(edit picture, links, strip)
+}
+
+// One tiny bar can cover another in the lanes, so this may be the only place where a step shows.
+pub fn draw_other_steps(edit picture: Canvas, build: Build, links: [Link]) {
+  (_, unlisted) = pick_longest(links)
+  if unlisted.is_empty() { return }
+
+  picture.heading("The chain's other steps")
+  picture.tags(unlisted.sorted().map(at => {
+    Tag { name: build.steps[links[at].step].name, tips: wording.link_details(build, links[at]) }
+  }))
 }
 
 // Writes a row's name and its links' times, and returns where its bars go.

@@ -29,6 +29,7 @@ pub fn svg(build: Build, width: Width) -> Text {
   chain_panel.draw(edit picture, build, links)
   worker_panel.draw(edit picture, build, links, load)
   activity_panel.draw(edit picture, build, load)
+  chain_panel.draw_other_steps(edit picture, build, links)
   picture.svg()
 }
 

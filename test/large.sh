@@ -46,12 +46,14 @@ awk 'BEGIN {
 }' > deep.csv
 check deep.csv 2,399,992
 expect_count "class='chain-step'" 50000
+expect_count "<text .*<title>" 49980
 
 # The same chain, and a step that needs it all but is recorded as starting before most of it.
 { cat deep.csv; echo 'link,w8,1000,2400000,s49999'; } > skewed.csv
 check skewed.csv 2,400,000 1
 grep -qxF '160 queued + 2,399,840 running = 2,400,000 ms' chain.txt
 expect_count "class='chain-step'" 50001
+expect_count "<text .*<title>" 49981
 
 # A step that started before 50,000 of its prerequisites ended, which are all listed.
 awk 'BEGIN {
@@ -67,3 +69,9 @@ exits_with 1 chain early.csv > chain.txt 2> cases.txt
 # Names that XML can't hold as they are.
 printf 'step,worker,start,end,needs\n<a>&\001\357\277\277,]]>,0,5,\n' > odd.csv
 check odd.csv 5
+
+# The same name, among the chain's other steps.
+{ cat odd.csv; printf 's1,w,10,20,<a>&\001\357\277\277\n'; } > odd_chain.csv
+awk 'BEGIN { for (n = 2; n <= 20; n++) printf "s%d,w,%d0,%d0,s%d\n", n, n, n + 1, n - 1 }' >> odd_chain.csv
+check odd_chain.csv 210
+expect_count "<text .*>&lt;a&gt;&amp;.*<title>&lt;a&gt;&amp;" 1
