@@ -66,6 +66,12 @@ test "a log that can't be charted is refused, with the line at fault" {
   expect parse([0xff]) fails Unusable { message: "the log isn't UTF-8 text" }
 }
 
+test "a name that's only Unicode spaces is blank too" {
+  blank = each("\u{a0}", "\u{200b}", "\u{3000} \u{3000}")
+  expect refusal(header + "{blank},w,0,5,\nb,w,5,9,{blank}") == "line 2: the step has no name"
+  expect refusal(header + "a,{blank},0,5,") == "line 2: the worker has no name"
+}
+
 test "the order of the rows makes no difference" (seed: u64) {
   var rows: List<Text> = [
     "a,w,0,0,", "b,w,0,0,", "c,v,0,5,b;a", "d,w,0,5,e", "e,w,5,5,c", "f,v,5,5,",
