@@ -103,7 +103,7 @@ fn cell(reader: csv.Reader, column: Str) -> Str {
 
 fn read_name(reader: csv.Reader, column: Str) -> Text {
   name = cell(reader, column)
-  if name.is_empty() { fail at_line(reader.line, "the {column} has no name") }
+  if name.is_blank() { fail at_line(reader.line, "the {column} has no name") }
   name
 }
 
