@@ -111,6 +111,6 @@ crash.
   chain step's queueing than they differ by.
 - The lanes' order and rows.
 - That `--out` doesn't overwrite the log.
-- Size: logs of 200,000 steps, and chains of 50,000, take about a second. Each step on the chain is
-  drawn by itself, so a chain that long makes an SVG that's too heavy for a browser. One of 3,000
-  opens in a few seconds.
+- Size: logs of 200,000 steps, and chains of 50,000, take about a second, even if they're all ties.
+  Each step on the chain is drawn by itself, so a chain that long makes an SVG that's too heavy for a
+  browser. One of 3,000 opens in a few seconds.
