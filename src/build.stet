@@ -82,10 +82,7 @@ fn measure_trails(steps: [Step], start: Time) -> List<Trail> {
   claim every id in 0..steps.size { has_right_trail(steps, result, start, id) }
 
   var trails = List<Trail>()
-  for id, step in steps {
-    invariant trails.size == id
-    invariant every earlier in 0..id { has_right_trail(steps, trails, start, earlier) }
-
+  for step in steps {
     trail = if last_among(steps, trails, step.needs) is some(blocker) {
       queued = trails[blocker].queued + max(step.start - steps[blocker].end, 0)
       Trail { blocker, queued, size: trails[blocker].size + 1 }

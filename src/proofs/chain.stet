@@ -75,6 +75,7 @@ pub proof fn ignores_bystanders(small: Build, large: Build, moved: [StepId]) {
     trails_are_kept(small, large, moved, small.steps.size)
   }
 
+  // Both chains are traced from the same step.
   prove large.last_to_end() == moved[small.last_to_end()]
 
   (before, after) = (find(small), find(large))
