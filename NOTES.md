@@ -13,6 +13,9 @@ None.
 7. In good data, no other way of breaking the ties gives a chain with less queueing.
 8. Adding a step that nothing needs, and that ends before the build does, never changes which steps are on the chain, even if it's flagged.
 9. Every step on the chain is named in the chart, either in the waterfall or under "The chain's other steps", and never in both.
+10. In a replay, every step runs once, for just its scaled time, after all its prerequisites end, and no worker runs two steps at once.
+11. No step queues while any of the replay's workers is free.
+12. `chain` accepts a replay's saved log, flags nothing, and adds up to the "Replayed as asked" figure, which is never below the one with no queueing.
 
 ## Other rules
 - A log is refused if it has no steps, a blank or repeated step name, a blank worker, a semicolon in a step's name, a step that ends before it starts, a prerequisite that isn't in the log, or a cycle of prerequisites.
@@ -35,3 +38,7 @@ None.
 - Each plot has its own scale, and shows the average over each pixel. A count of 1 or more is at least 2 pixels high.
 - The chart names the first 5 cases of bad data, and marks every flagged step in its lane.
 - `--out` can't be the log's file, whether that's named or given by `< file`. A pipe hides where its log came from, so that isn't checked.
+- A step that took no time runs in no millisecond, so it adds nothing to a replay's default workers. In the replay, it still waits for a free worker.
+- Only `--workers` is limited to 1,000,000, and not its default. A count of workers is printed with commas, as in "1,000 workers".
+- A `--scale` percent is just digits, with no sign or spaces. A pattern isn't trimmed, and may begin with a dash. It counts as matching a step even if a later pattern overrides it. If several match nothing, the first is named.
+- A replay's log is saved before its figures are printed, so none are printed if it can't be saved. Each row lists its prerequisites once, sorted by character code.
