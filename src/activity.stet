@@ -214,6 +214,11 @@ pub fn measure(build: Build) -> Activity {
   }
 }
 
+// Returns the most steps that are running in any one millisecond.
+pub fn most_running(build: Build) -> Int {
+  Level.of(build.steps.map(step => Span { start: step.start, end: step.end })).peak()
+}
+
 fn running_by_worker(steps: [Step]) -> Map<Text, List<Span>> {
   claim every step in steps { result.has(step.worker) }
   claim every worker, _ in result {

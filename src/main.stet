@@ -6,8 +6,11 @@ import ./build { Build }
 import ./build_log
 import ./canvas
 import ./chart
+import ./replay { Changes, Replay }
+import ./replay_report
 import ./report
 import ./sample
+import ./schedule { TooLong }
 import ./wording
 
 // Shows where a build waited. LOG is CSV with the columns step, worker, start, end and needs, or -
@@ -17,6 +20,7 @@ data Options { command: Command }
 type Command =
   | chart(log: cli.FileOrDash, ChartOptions)  // draw the build as SVG
   | chain(log: cli.FileOrDash)  // list the chain that set the finish time, in exact milliseconds
+  | replay(log: cli.FileOrDash, ReplayOptions)  // replay the build to see what a change would save
   | sample  // print a made-up log of a forty-minute build
 
 data ChartOptions {
@@ -24,8 +28,13 @@ data ChartOptions {
   width: canvas.Width = 1400,  // in pixels. A wider chart merges fewer steps
 }
 
+data ReplayOptions {
+  workers: replay.WorkerCount?,  // by default, the most steps that the log has running at once
+}
+
 Options is cli.Cli { command as "COMMAND" }
 ChartOptions is cli.Cli { out as "-o --out", width as "-w --width" }
+ReplayOptions is cli.Cli { workers as "--workers N" }
 
 const exit_bad_data: u8 = 1
 const exit_refused: u8 = 2
@@ -89,6 +98,12 @@ fn flag_bad_data(build: Build) -> u8 {
   exit_code
 }
 
+fn replay_or_refuse(build: Build, changes: Changes) -> Replay {
+  replay.run(build, changes) catch TooLong(_) {
+    fail refused("a replay would be too long: its times would have over 15 digits")
+  }
+}
+
 fn run(command: Command) -> u8 {
   match command {
     :chart(log, options) => {
@@ -99,6 +114,14 @@ fn run(command: Command) -> u8 {
     :chain(log) => {
       build = read_build(log)
       write(report.text(build))
+      flag_bad_data(build)
+    }
+    :replay(log, options) => {
+      changes = Changes { workers: options.workers }
+      build = read_build(log)
+      asked = replay_or_refuse(build, changes)
+      unchanged = replay_or_refuse(build, Changes {})
+      write(replay_report.figures(build, unchanged, asked))
       flag_bad_data(build)
     }
     :sample => {

@@ -98,7 +98,7 @@ test "standard error lists every case of bad data, and nothing else" (sketches: 
   }
 
   with_tool(() => {
-    for command in ["chain -", "chart -"] {
+    for command in ["chain -", "chart -", "replay -"] {
       outcome = run_command(command, input: log_of(build))
       expect outcome.stderr.lines().map(line => copy line).sorted() == cases.sorted()
       expect outcome.exit_code == if cases.is_empty() { 0 } else { 1 }
@@ -450,5 +450,75 @@ test "a reader that goes away ends the tool with 141" with scenarios {
     process = start_command("chain good.csv")
     process.close_output()
     expect process.wait_for_exit(1m) == 141
+  })
+}
+
+const queued_log = """
+  step,worker,start,end,needs
+  build,ci-1,1000,2000,
+  test 1,ci-1,2000,6000,build
+  test 2,ci-2,2000,6000,build
+  test 3,ci-1,6000,8500,build
+  package,ci-2,6000,11000,build
+  sign,ci-1,12000,14000,package
+  """
+
+const three_worker_figures = """
+  Recorded: 13,000 ms
+  Replayed unchanged on 2 workers: 12,000 ms
+  Replayed as asked on 3 workers: 10,500 ms
+  Saving: 1,500 ms
+  As asked, with no queueing: 8,000 ms
+
+  """
+
+const too_long = CommandResult {
+  exit_code: 2,
+  stderr: "buildwait: a replay would be too long: its times would have over 15 digits\n",
+}
+
+test "replay says what another worker would save" with scenarios {
+  with_tool(() => {
+    expect run_command("replay - --workers 3", input: queued_log)
+      == CommandResult { stdout: three_worker_figures }
+  })
+}
+
+test "bad data is replayed with every step waiting for its prerequisites" with scenarios {
+  input = "step,worker,start,end,needs\na,box,0,5000,\nb,box,0,3000,\nc,box,4000,6000,a\n"
+  stdout = """
+    Recorded: 6,000 ms
+    Replayed unchanged on 2 workers: 7,000 ms
+    Replayed as asked on 2 workers: 7,000 ms
+    Saving: 0 ms
+    As asked, with no queueing: 7,000 ms
+
+    """
+  stderr = "buildwait: bad data: \"c\" started 1s before its prerequisite \"a\" ended\n"
+  with_tool(() => {
+    expect run_command("replay -", input) == CommandResult { exit_code: 1, stdout, stderr }
+  })
+}
+
+test "a replay whose times would have over 15 digits is refused" with scenarios {
+  input = "step,worker,start,end,needs\na,w1,0,600000000000000,\nb,w2,0,600000000000000,\n"
+  with_tool(() => {
+    expect run_command("replay - --workers 1", input) == too_long
+  })
+}
+
+test "replay refuses a log just as chain does" with scenarios {
+  input = "step,worker,start,end,needs\n" + each("", "a,w,5,1,", "a,w,0,1,a", "a,w,0,1,b")
+  with_tool(() => {
+    outcome = run_command("replay -", input)
+    expect outcome.exit_code == 2 and outcome == run_command("chain -", input)
+  })
+}
+
+test "replay refuses a bad option value, and names the option" with scenarios {
+  (option, value) = each(("--workers", "0"), ("--workers", "1000001"), ("--workers", "1.5"))
+  with_tool(() => {
+    outcome = run_command("replay good.csv {option} '{value}'")
+    expect outcome.exit_code == 2 and outcome.stdout == "" and outcome.stderr.contains(option)
   })
 }
