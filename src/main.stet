@@ -29,12 +29,13 @@ data ChartOptions {
 }
 
 data ReplayOptions {
-  workers: replay.WorkerCount?,  // by default, the most steps that the log has running at once
+  workers: replay.WorkerCount?,     // by default, the most steps that the log has running at once
+  order: replay.Order = :recorded,  // prefer the earliest recorded start, or the most work ahead
 }
 
 Options is cli.Cli { command as "COMMAND" }
 ChartOptions is cli.Cli { out as "-o --out", width as "-w --width" }
-ReplayOptions is cli.Cli { workers as "--workers N" }
+ReplayOptions is cli.Cli { workers as "--workers N", order as "--order" }
 
 const exit_bad_data: u8 = 1
 const exit_refused: u8 = 2
@@ -117,7 +118,7 @@ fn run(command: Command) -> u8 {
       flag_bad_data(build)
     }
     :replay(log, options) => {
-      changes = Changes { workers: options.workers }
+      changes = Changes { workers: options.workers, order: options.order }
       build = read_build(log)
       asked = replay_or_refuse(build, changes)
       unchanged = replay_or_refuse(build, Changes {})

@@ -484,6 +484,20 @@ test "replay says what another worker would save" with scenarios {
   })
 }
 
+test "replay says what starting the most work ahead first would save" with scenarios {
+  stdout = """
+    Recorded: 13,000 ms
+    Replayed unchanged on 2 workers: 12,000 ms
+    Replayed as asked on 2 workers: 10,500 ms
+    Saving: 1,500 ms
+    As asked, with no queueing: 8,000 ms
+
+    """
+  with_tool(() => {
+    expect run_command("replay - --order longest", input: queued_log) == CommandResult { stdout }
+  })
+}
+
 test "bad data is replayed with every step waiting for its prerequisites" with scenarios {
   input = "step,worker,start,end,needs\na,box,0,5000,\nb,box,0,3000,\nc,box,4000,6000,a\n"
   stdout = """
@@ -516,7 +530,12 @@ test "replay refuses a log just as chain does" with scenarios {
 }
 
 test "replay refuses a bad option value, and names the option" with scenarios {
-  (option, value) = each(("--workers", "0"), ("--workers", "1000001"), ("--workers", "1.5"))
+  (option, value) = each(
+    ("--workers", "0"),
+    ("--workers", "1000001"),
+    ("--workers", "1.5"),
+    ("--order", "shortest"),
+  )
   with_tool(() => {
     outcome = run_command("replay good.csv {option} '{value}'")
     expect outcome.exit_code == 2 and outcome.stdout == "" and outcome.stderr.contains(option)

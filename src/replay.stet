@@ -4,8 +4,9 @@ import ./build { Build, StepId, Time }
 import ./schedule { Schedule, TooLong }
 
 pub type WorkerCount = Int where 1 <= it <= 1_000_000
+pub type Order = recorded | longest
 
-pub data Changes { workers: WorkerCount? = none }
+pub data Changes { workers: WorkerCount? = none, order: Order = :recorded }
 
 // `without_queueing` is how long it would take if no step had to wait for a worker.
 pub data Replay { worker_count: Size, schedule: Schedule, without_queueing: Time }
@@ -14,9 +15,10 @@ pub fn run(build: Build, changes: Changes) -> Replay {
   worker_count: Size = changes.workers else max(activity.most_running(build), 1)
   durations: List<Size> = build.steps.map(step => step.end - step.start)
   ahead = work_ahead(build, durations)
+  ranks = rank_steps(build, ahead, changes.order)
   Replay {
     worker_count,
-    schedule: schedule.make(build, durations, rank_steps(build), worker_count),
+    schedule: schedule.make(build, durations, ranks, worker_count),
     without_queueing: ahead.max() else panic("there's at least one step"),
   }
 }
@@ -37,9 +39,12 @@ fn work_ahead(build: Build, durations: [Size]) -> List<Time> {
 }
 
 // Returns each step's place in the order of preference.
-fn rank_steps(build: Build) -> List<Size> {
+fn rank_steps(build: Build, ahead: [Time], order: Order) -> List<Size> {
   var ids: List<StepId> = List.filled_by(build.steps.size, id => id)
   ids.sort_by(id => (build.steps[id].start, build.steps[id].end, build.steps[id].name[..]))
+
+  // The sort is stable, so ties stay in the recorded order.
+  if order is :longest { ids.sort_by(id => -ahead[id]) }
 
   var ranks: List<Size> = List.filled(ids.size, 0)
   for rank, id in ids { ranks[id] = rank }

@@ -41,14 +41,19 @@ fn plain_replay(build: Build, changes: Changes) -> Replay {
   Replay {
     worker_count,
     schedule: plain_schedule.make(build.steps, durations, worker_count, ready => {
-      first_recorded(build.steps, ready)
+      longest = ready.filter(id => ready.all(other => ahead[other] <= ahead[id]))
+      first_recorded(build.steps, if changes.order is :longest { longest } else { ready })
     }),
     without_queueing: ahead.max() else panic("there are steps"),
   }
 }
 
-test "the replay is the one that a plain version works out" (sketches: Sketches, workers: Few) {
-  changes = Changes { workers: WorkerCount.of(workers) }
+test "the replay is the one that a plain version works out" (
+  sketches: Sketches,
+  workers: Few,
+  order: Order,
+) {
+  changes = Changes { workers: WorkerCount.of(workers), order }
   for variant in [sketches, with_many_ties(sketches)] {
     build = build_of(variant, allow_bad_data: true)
     expect run(build, changes) == plain_replay(build, changes)
