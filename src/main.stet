@@ -10,6 +10,7 @@ import ./replay { Changes, Replay }
 import ./replay_report
 import ./report
 import ./sample
+import ./scaling { NoMatch }
 import ./schedule { TooLong }
 import ./wording
 
@@ -29,13 +30,18 @@ data ChartOptions {
 }
 
 data ReplayOptions {
-  workers: replay.WorkerCount?,     // by default, the most steps that the log has running at once
+  workers: replay.WorkerCount?,  // by default, the most steps that the log has running at once
+  // run matching steps for 0 to 1000 percent of their time. * is a wildcard
+  scale: List<cli.AnyText>,
   order: replay.Order = :recorded,  // prefer the earliest recorded start, or the most work ahead
 }
 
 Options is cli.Cli { command as "COMMAND" }
 ChartOptions is cli.Cli { out as "-o --out", width as "-w --width" }
-ReplayOptions is cli.Cli { workers as "--workers N", order as "--order" }
+
+ReplayOptions is cli.Cli {
+  workers as "--workers N", scale as "--scale PATTERN=PERCENT", order as "--order"
+}
 
 const exit_bad_data: u8 = 1
 const exit_refused: u8 = 2
@@ -99,9 +105,22 @@ fn flag_bad_data(build: Build) -> u8 {
   exit_code
 }
 
+fn read_changes(options: ReplayOptions) -> Changes {
+  scales = options.scale.map(argument => {
+    typed = system.raw_name_bytes(argument.text())
+    scaling.parse(typed.utf8() else fail refused("--scale isn't UTF-8 text"))
+      else fail refused("--scale takes PATTERN=PERCENT, with a whole number from 0 to 1000")
+  })
+
+  Changes { workers: options.workers, scales, order: options.order }
+}
+
 fn replay_or_refuse(build: Build, changes: Changes) -> Replay {
-  replay.run(build, changes) catch TooLong(_) {
-    fail refused("a replay would be too long: its times would have over 15 digits")
+  replay.run(build, changes) catch e {
+    fail match e {
+      NoMatch(unmatched) => refused("the pattern \"{unmatched.pattern}\" matches no step")
+      TooLong(_) => refused("a replay would be too long: its times would have over 15 digits")
+    }
   }
 }
 
@@ -118,7 +137,7 @@ fn run(command: Command) -> u8 {
       flag_bad_data(build)
     }
     :replay(log, options) => {
-      changes = Changes { workers: options.workers, order: options.order }
+      changes = read_changes(options)
       build = read_build(log)
       asked = replay_or_refuse(build, changes)
       unchanged = replay_or_refuse(build, Changes {})

@@ -1,19 +1,24 @@
 // Replays a build, as it was and with changes, to see what they would save.
 import ./activity
 import ./build { Build, StepId, Time }
+import ./scaling { Scale }
 import ./schedule { Schedule, TooLong }
 
 pub type WorkerCount = Int where 1 <= it <= 1_000_000
 pub type Order = recorded | longest
 
-pub data Changes { workers: WorkerCount? = none, order: Order = :recorded }
+pub data Changes {
+  workers: WorkerCount? = none,
+  scales: List<Scale> = [],
+  order: Order = :recorded,
+}
 
 // `without_queueing` is how long it would take if no step had to wait for a worker.
 pub data Replay { worker_count: Size, schedule: Schedule, without_queueing: Time }
 
 pub fn run(build: Build, changes: Changes) -> Replay {
   worker_count: Size = changes.workers else max(activity.most_running(build), 1)
-  durations: List<Size> = build.steps.map(step => step.end - step.start)
+  durations = scaling.durations(build.steps, changes.scales)
   ahead = work_ahead(build, durations)
   ranks = rank_steps(build, ahead, changes.order)
   Replay {

@@ -1,5 +1,5 @@
 import ./build { Step }
-import ./made_up { Few, Sketches, build_from, build_of, with_many_ties }
+import ./made_up { Brief, Few, Sketches, build_from, build_of, with_many_ties }
 import ./plain_schedule
 
 fn plain_worker_count(build: Build) -> Size {
@@ -9,6 +9,12 @@ fn plain_worker_count(build: Build) -> Size {
   }
 
   most
+}
+
+// Each pattern has to be a lone star, or a name.
+fn plain_duration(step: Step, scales: [Scale]) -> Size {
+  last = scales.last_where(scale => scale.pattern == "*" or scale.pattern == step.name)
+  (step.end - step.start) * (last?.percent else 100) / 100
 }
 
 fn plain_work_ahead(steps: [Step], durations: [Size]) -> List<Int> {
@@ -36,7 +42,7 @@ fn first_recorded(steps: [Step], ready: [StepId]) -> StepId? {
 
 fn plain_replay(build: Build, changes: Changes) -> Replay {
   worker_count: Size = changes.workers else plain_worker_count(build)
-  durations: List<Size> = build.steps.map(step => step.end - step.start)
+  durations = build.steps.map(step => plain_duration(step, changes.scales))
   ahead = plain_work_ahead(build.steps, durations)
   Replay {
     worker_count,
@@ -51,9 +57,14 @@ fn plain_replay(build: Build, changes: Changes) -> Replay {
 test "the replay is the one that a plain version works out" (
   sketches: Sketches,
   workers: Few,
+  scaled: List<(Few, Brief)>,
   order: Order,
 ) {
-  changes = Changes { workers: WorkerCount.of(workers), order }
+  scales = scaled.map(((id, share)) => {
+    Scale { pattern: if 0 < id < sketches.size { "s{id}" } else { "*" }, percent: share * 15 }
+  })
+
+  changes = Changes { workers: WorkerCount.of(workers), scales, order }
   for variant in [sketches, with_many_ties(sketches)] {
     build = build_of(variant, allow_bad_data: true)
     expect run(build, changes) == plain_replay(build, changes)
