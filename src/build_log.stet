@@ -7,7 +7,7 @@ import ./build { Build, Step, StepId, Time }
 // Why a log can't be charted at all.
 pub data Unusable { message: Text }
 
-const columns: List<Text> = ["step", "worker", "start", "end", "needs"]
+pub const columns: List<Text> = ["step", "worker", "start", "end", "needs"]
 
 // The two kinds of time have different zeros, so a log has to keep to one.
 type TimeKind = milliseconds | timestamp

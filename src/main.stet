@@ -34,13 +34,17 @@ data ReplayOptions {
   // run matching steps for 0 to 1000 percent of their time. * is a wildcard
   scale: List<cli.AnyText>,
   order: replay.Order = :recorded,  // prefer the earliest recorded start, or the most work ahead
+  out: cli.File?,                   // also save the replay here, as a log for chart and chain
 }
 
 Options is cli.Cli { command as "COMMAND" }
 ChartOptions is cli.Cli { out as "-o --out", width as "-w --width" }
 
 ReplayOptions is cli.Cli {
-  workers as "--workers N", scale as "--scale PATTERN=PERCENT", order as "--order"
+  workers as "--workers N",
+  scale as "--scale PATTERN=PERCENT",
+  order as "--order",
+  out as "-o --out"
 }
 
 const exit_bad_data: u8 = 1
@@ -138,9 +142,10 @@ fn run(command: Command) -> u8 {
     }
     :replay(log, options) => {
       changes = read_changes(options)
-      build = read_build(log)
+      build = read_build(log, options.out?.path())
       asked = replay_or_refuse(build, changes)
       unchanged = replay_or_refuse(build, Changes {})
+      if options.out is some(out) { write(replay_report.log(build, asked.schedule), out.path()) }
       write(replay_report.figures(build, unchanged, asked))
       flag_bad_data(build)
     }

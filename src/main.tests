@@ -492,6 +492,40 @@ test "replay says what another worker would save" with scenarios {
   })
 }
 
+test "replay saves a log that chain and chart can read" with scenarios {
+  saved = """
+    step,worker,start,end,needs
+    build,w1,0,1000,
+    test 1,w1,1000,5000,build
+    test 2,w2,1000,5000,build
+    test 3,w3,1000,3500,build
+    package,w3,3500,8500,build
+    sign,w1,8500,10500,package
+
+    """
+  stdout = """
+    The build took 10.5s. This chain set its finish time (in ms):
+
+    ready at  queued  (idle)  running  worker  step
+           0       0     (0)    1,000  w1      build
+       1,000   2,500     (0)    5,000  w3      package
+       8,500       0     (0)    2,000  w1      sign
+       total   2,500     (0)    8,000
+
+    2,500 queued + 8,000 running = 10,500 ms
+    (idle) is the part of the queueing when the step's worker was running nothing.
+
+    """
+  option = each("--out", "-o")
+  with_tool(() => {
+    expect run_command("replay - --workers 3 {option} new.csv", input: queued_log)
+      == CommandResult { stdout: three_worker_figures }
+    expect read_file("new.csv") == saved
+    expect run_command("chain new.csv") == CommandResult { stdout }
+    expect run_command("chart new.csv -o new.svg") == CommandResult {}
+  })
+}
+
 test "replay says what starting the most work ahead first would save" with scenarios {
   stdout = """
     Recorded: 13,000 ms
@@ -613,5 +647,38 @@ test "replay refuses a bad option value, and names the option" with scenarios {
   with_tool(() => {
     outcome = run_command("replay good.csv {option} '{value}'")
     expect outcome.exit_code == 2 and outcome.stdout == "" and outcome.stderr.contains(option)
+  })
+}
+
+test "a replay that's refused prints and saves nothing" with scenarios {
+  (options, rows) = each(
+    ("", "a,w,5,1,"),
+    ("--scale a=1001", "a,w,0,1,"),
+    ("--scale b=1", "a,w,0,1,"),
+    ("--scale a=101", "a,w,0,999999999999999,"),
+    ("--scale a=1", "a,w,-1,999999999999999,"),
+  )
+  with_tool(() => {
+    outcome =
+      run_command("replay - -o new.csv {options}", input: "step,worker,start,end,needs\n{rows}")
+    expect outcome.exit_code == 2 and outcome.stdout == "" and read_file("new.csv") is none
+  })
+}
+
+test "the replay of a log with bad data is saved, and has none" with scenarios {
+  with_tool(() => {
+    outcome = run_command("replay skewed.csv -o new.csv")
+    expect outcome.exit_code == 1 and outcome.stderr == skew_warning
+    expect run_command("chain new.csv").exit_code == 0
+  })
+}
+
+test "replay says why it can't save, and never overwrites the log" with scenarios {
+  with_tool(() => {
+    expect run_command("replay good.csv -o ./good.csv")
+      == CommandResult { exit_code: 2, stderr: "buildwait: --out would overwrite the log\n" }
+    expect read_file("good.csv") == good_log
+    lost = run_command("replay good.csv -o nowhere/new.csv")
+    expect lost.exit_code == 3 and lost.stdout == "" and lost.stderr.contains("can't write")
   })
 }
