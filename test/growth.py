@@ -1,10 +1,13 @@
 #!/usr/bin/env python3
-# Checks that the time to chart a log grows about as fast as the log does. It compares CPU times,
-# so that a slow or busy machine makes little difference.
-import os, resource, subprocess, sys
+# Checks that the time to chart or replay a log grows about as fast as the log does. It compares
+# CPU times, so that a slow or busy machine makes little difference.
+import itertools, os, resource, subprocess, sys
 
 SMALL, LARGE = 10_000, 200_000
 MAX_SLOWDOWN = 3.5  # for each step
+
+# This replay also makes the unchanged one, which has up to a worker for each step.
+COMMANDS = [["chart"], ["replay", "--workers", "3", "--order", "longest", "--scale", "s*1=200"]]
 
 # Each gives the worker, start, end and needs of step n, in a log of `size` steps.
 SHAPES = {
@@ -23,19 +26,19 @@ SHAPES = {
 }
 
 
-def seconds_per_step(shape, size):
+def seconds_per_step(command, shape, size):
     with open("log.csv", "w") as log:
         log.write("step,worker,start,end,needs\n")
         log.writelines(f"s{n},{shape(n, size)}\n" for n in range(size))
 
     before = resource.getrusage(resource.RUSAGE_CHILDREN)
-    subprocess.run([os.environ["PROGRAM"], "chart", "log.csv"], stdout=subprocess.DEVNULL, check=True)
+    subprocess.run([os.environ["PROGRAM"], *command, "log.csv"], stdout=subprocess.DEVNULL, check=True)
     after = resource.getrusage(resource.RUSAGE_CHILDREN)
     return (after.ru_utime + after.ru_stime - before.ru_utime - before.ru_stime) / size
 
 
-for name, shape in SHAPES.items():
-    small, large = (min(seconds_per_step(shape, size) for _ in range(2)) for size in (SMALL, LARGE))
-    print(f"{name}: a step takes {large / small:.1f} times as long in the large log")
+for command, (name, shape) in itertools.product(COMMANDS, SHAPES.items()):
+    small, large = (min(seconds_per_step(command, shape, size) for _ in range(2)) for size in (SMALL, LARGE))
+    print(f"{command[0]}, {name}: a step takes {large / small:.1f} times as long in the large log")
     if large > MAX_SLOWDOWN * small:
         sys.exit(1)

@@ -20,6 +20,15 @@ check() {
   python3 -c 'import xml.etree.ElementTree as tree; tree.parse("chart.svg")'
 }
 
+# Checks that replaying $1 with the options from $3 on takes $2 ms, and that its saved log agrees.
+check_replay() {
+  log=$1 ms=$2
+  shift 2
+  exits_with 0 replay "$log" -o replayed.csv "$@" > figures.txt
+  grep -q "^Replayed as asked .*: $ms ms" figures.txt || { echo "$log $*: expected $ms ms"; cat figures.txt; exit 1; }
+  check replayed.csv "$ms"
+}
+
 expect_count() {
   count=$(grep -c "$1" chart.svg || true)
   [ "$count" = "$2" ] || { echo "expected $2 of $1, but got $count"; exit 1; }
@@ -27,6 +36,7 @@ expect_count() {
 
 "$PROGRAM" sample > sample.csv
 check sample.csv 2,400,647
+check_replay sample.csv 2,136,454 --scale 'link app=50'
 
 # 200,000 tiny steps on 50 workers, and a last one that needs them all.
 awk 'BEGIN {
@@ -38,6 +48,8 @@ awk 'BEGIN {
 }' > wide.csv
 check wide.csv 2,400,001
 expect_count "class='merged' .*<title>" 50
+check_replay wide.csv 118,000,001 --workers 1
+check_replay wide.csv 296 --workers 1000000 --scale 's*=50' --order longest
 
 # 50,000 tiny steps that are all on the chain, last first.
 awk 'BEGIN {
@@ -65,6 +77,11 @@ awk 'BEGIN {
 }' > early.csv
 exits_with 1 chain early.csv > chain.txt 2> cases.txt
 [ "$(sort -u cases.txt | grep -c 'bad data: "early" started')" = 50000 ]
+
+# A chain of 50,000 of the longest steps, whose total doesn't fit in 64 bits.
+awk -F, 'NR > 1 { $3 = "-999999999999999"; $4 = "999999999999999" } 1' OFS=, deep.csv > endless.csv
+exits_with 2 replay endless.csv --scale '*=1000' 2> refusal.txt
+grep -qF 'too long' refusal.txt
 
 # Names that XML can't hold as they are.
 printf 'step,worker,start,end,needs\n<a>&\001\357\277\277,]]>,0,5,\n' > odd.csv

@@ -29,16 +29,21 @@ expect_text err 'bad data: "b" started 10ms before'
 expect_exit 2 "$PROGRAM" chain missing
 expect_text err 'no such file or folder'
 
+expect_exit 3 sh -c '"$PROGRAM" replay good.csv > /dev/full'
+expect_text err "can't write the output"
+
 expect_exit 0 "$PROGRAM" --help
 expect_text out usage
 
-# However the log and --out are reached, the chart is saved just when they're different files.
+# However the log and --out are reached, the output is saved just when they're different files.
 cp good.csv log.csv
 ln -s log.csv soft.csv
 ln log.csv hard.csv
 for log in log.csv soft.csv hard.csv /dev/stdin -; do
   for out in log.csv "$PWD/log.csv" soft.csv hard.csv; do
     expect_exit 2 "$PROGRAM" chart "$log" -o "$out" < log.csv
+    expect_text err '--out would overwrite the log'
+    expect_exit 2 "$PROGRAM" replay "$log" -o "$out" < log.csv
     expect_text err '--out would overwrite the log'
     cmp good.csv log.csv
   done
