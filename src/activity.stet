@@ -216,6 +216,9 @@ pub fn measure(build: Build) -> Activity {
 
 // Returns the most steps that are running in any one millisecond.
 pub fn most_running(build: Build) -> Int {
+  claim every now: Time { build.steps.count(step => is_running(step, now)) <= result }
+  claim any now: Time { build.steps.count(step => is_running(step, now)) == result }
+
   Level.of(build.steps.map(step => Span { start: step.start, end: step.end })).peak()
 }
 

@@ -28,16 +28,50 @@ pub fn run(build: Build, changes: Changes) -> Replay {
   }
 }
 
-// Returns each step's duration, plus the greatest work ahead among the steps that need it.
+// Each step's is its duration, plus the greatest work ahead among the steps that need it.
+spec fn is_work_ahead(build: Build, durations: [Size], ahead: [Time]) -> Bool {
+  ahead.size == build.steps.size == durations.size and every id in 0..ahead.size {
+    is_greatest_after(build, ahead, id, 0, ahead[id] - durations[id])
+  }
+}
+
+// Of the steps from `first` on that need step `id`, `most` is the greatest work ahead, or else 0.
+spec fn is_greatest_after(build: Build, ahead: [Time], id: StepId, first: Size, most: Int) -> Bool {
+  ahead.size == build.steps.size
+    and most >= 0
+    and every other in first..ahead.size {
+      if build.steps[other].needs.has(id) { ahead[other] <= most }
+    }
+    and (most == 0 or any other in first..ahead.size {
+      build.steps[other].needs.has(id) and ahead[other] == most
+    })
+}
+
 fn work_ahead(build: Build, durations: [Size]) -> List<Time> {
   require durations.size == build.steps.size
+  claim if succeeds { is_work_ahead(build, durations, result) }
 
   // Until the loop reaches a step, its entry leaves out its own duration.
   var ahead: List<Time> = List.filled(build.steps.size, 0)
   for id, step in reverse build.steps {
+    invariant ahead.size == build.steps.size
+    invariant every each in 0..id { is_greatest_after(build, ahead, each, id, ahead[each]) }
+    invariant every each in id..ahead.size {
+      is_greatest_after(build, ahead, each, id, ahead[each] - durations[each])
+    }
+
     total = Time.of(ahead[id] + durations[id]) else fail TooLong {}
     ahead[id] = total
-    for need in step.needs { ahead[need] = max(ahead[need], total) }
+    spec before = ahead
+    for at, need in step.needs {
+      invariant ahead.size == before.size
+      invariant every each in 0..ahead.size {
+        ahead[each]
+          == if step.needs[..at].has(each) { max(before[each], total) } else { before[each] }
+      }
+
+      ahead[need] = max(ahead[need], total)
+    }
   }
 
   ahead
