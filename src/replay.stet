@@ -1,4 +1,6 @@
 // Replays a build, as it was and with changes, to see what they would save.
+part proofs/replay
+
 import ./activity
 import ./build { Build, StepId, Time }
 import ./scaling { Scale }
@@ -17,13 +19,35 @@ pub data Changes {
 pub data Replay { worker_count: Size, schedule: Schedule, without_queueing: Time }
 
 pub fn run(build: Build, changes: Changes) -> Replay {
+  claim if succeeds {
+    result.worker_count == (changes.workers else max(activity.most_running(build), 1))
+  }
+
+  claim if succeeds {
+    result.schedule.runs_every_step(build, scaling.durations(build.steps, changes.scales))
+  }
+
+  claim if succeeds { result.schedule.fits_workers(result.worker_count) }
+  claim if succeeds {
+    result.schedule.queues_only_when_full(build, result.worker_count)
+  }
+
+  claim if succeeds {
+    any first in result.schedule.runs { first.start == 0 }
+  }
+
+  claim if succeeds { result.without_queueing <= result.schedule.length() }
+
   worker_count: Size = changes.workers else max(activity.most_running(build), 1)
   durations = scaling.durations(build.steps, changes.scales)
   ahead = work_ahead(build, durations)
   ranks = rank_steps(build, ahead, changes.order)
+  made = schedule.make(build, durations, ranks, worker_count)
+  proof begins_at_zero(build, durations, made, worker_count)
+  proof work_ahead_fits(build, durations, ahead, made, 0)
   Replay {
     worker_count,
-    schedule: schedule.make(build, durations, ranks, worker_count),
+    schedule: made,
     without_queueing: ahead.max() else panic("there's at least one step"),
   }
 }

@@ -23,6 +23,9 @@ spec fn Run.is_apart_from(self, other: Run) -> Bool {
 pub data Schedule { runs: List<Run>, chosen: List<StepId> }
 
 pub fn Schedule.length(self) -> Time {
+  claim every run in @runs { run.end <= result }
+  claim any run in @runs { run.end == result }
+
   @runs.map(run => run.end).max() else panic("there's at least one step")
 }
 
