@@ -78,7 +78,6 @@ fn work_ahead(build: Build, durations: [Size]) -> List<Time> {
   // Until the loop reaches a step, its entry leaves out its own duration.
   var ahead: List<Time> = List.filled(build.steps.size, 0)
   for id, step in reverse build.steps {
-    invariant ahead.size == build.steps.size
     invariant every each in 0..id { is_greatest_after(build, ahead, each, id, ahead[each]) }
     invariant every each in id..ahead.size {
       is_greatest_after(build, ahead, each, id, ahead[each] - durations[each])
@@ -88,7 +87,6 @@ fn work_ahead(build: Build, durations: [Size]) -> List<Time> {
     ahead[id] = total
     spec before = ahead
     for at, need in step.needs {
-      invariant ahead.size == before.size
       invariant every each in 0..ahead.size {
         ahead[each]
           == if step.needs[..at].has(each) { max(before[each], total) } else { before[each] }

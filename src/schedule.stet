@@ -166,16 +166,9 @@ fn find_dependents(build: Build) -> List<List<StepId>> {
   var dependents = List.filled(build.steps.size, List<StepId>())
   for id, step in build.steps {
     invariant dependents.size == build.steps.size
-    invariant every need in 0..dependents.size {
-      every each: StepId {
-        dependents[need].count_of(each)
-          == if each < id { build.steps[each].needs.count_of(need) } else { 0 }
-      }
-    }
 
     spec before = dependents
     for at, need in step.needs {
-      invariant dependents.size == build.steps.size
       invariant every other in 0..dependents.size {
         every each: StepId {
           dependents[other].count_of(each)

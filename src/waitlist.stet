@@ -53,7 +53,6 @@ pub fn Waitlist.next_time(self) -> Time? {
     if @times.get(id) is some(from) { result is some(time) and time <= max(from, @now) }
   }
 
-  proof heap_root_is_minimum(@later.items(), by_time)
   if @available.is_empty() { @later.peek()?.from } else { @now }
 }
 

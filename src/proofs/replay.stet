@@ -24,7 +24,6 @@ proof fn begins_at_zero(build: Build, durations: [Size], made: Schedule, worker_
   claim any first in made.runs { first.start == 0 }
 
   prove build.steps[0].needs.first() is none
-  prove made.runs[0].start == 0 or any other in made.runs { other.occupies(0, 0) }
 }
 
 // `saved` has just the schedule's steps, times and prerequisites, each at its position in `moved`.

@@ -130,8 +130,6 @@ proof fn start_wastes_no_worker(
 
   require wastes_no_worker(build, before, worker_count, run.start)
   claim wastes_no_worker(build, after, worker_count, run.start)
-
-  workers_stay_busy(before, after, id, run)
 }
 
 // The first step that hadn't started would have no prerequisite left to wait for.
