@@ -13,6 +13,7 @@ its details.
     tmp/buildwait chart tmp/log.csv -o tmp/build.svg  # or to standard output, without -o
     tmp/buildwait chart tmp/log.csv --width 4000 -o tmp/wide.svg  # merges fewer steps
     tmp/buildwait chain tmp/log.csv                   # the chain as text, in exact milliseconds
+    tmp/buildwait replay tmp/log.csv --workers 16     # what a change would save
 
 ## The log
 It's CSV with these columns, and a row for each step in any order. Give `-` for standard input.
@@ -50,6 +51,42 @@ running time that's left out is shown as "ran N ms more".
 is. A wrong prerequisite can send the chain through steps that never held the build up. Each flag
 says how early its step was, so check any that's more than your clocks could be off by.
 
+## Replaying a build
+The chain doesn't show what's worth fixing. In the sample, halving the longest step, "generate
+schema", would save only 16 seconds, and halving "link app" 153. `replay` finds that out by
+scheduling the same steps again, and can save the result to be charted:
+
+    $ tmp/buildwait replay tmp/log.csv --scale 'link app=50' -o tmp/replay.csv
+    Recorded: 2,400,647 ms
+    Replayed unchanged on 12 workers: 2,289,863 ms
+    Replayed as asked on 12 workers: 2,136,454 ms
+    Saving: 153,409 ms
+    As asked, with no queueing: 1,023,898 ms
+    $ tmp/buildwait chart tmp/replay.csv -o tmp/replay.svg
+
+"Unchanged" is a replay with no options. The saving is measured from that, and may be negative. A
+step's **work ahead** is its scaled time, plus the greatest work ahead among the steps that need it.
+The last line is the greatest of any step, which no number of workers could beat.
+
+| Option | Meaning |
+|-|-|
+| `--workers N` | From 1 to 1,000,000. The default is the most steps that the log has running in any one millisecond, and at least 1. |
+| `--scale PATTERN=PERCENT` | Matching steps run for that percent of their recorded time, rounded down to a millisecond. PERCENT follows the last `=`, and is a whole number from 0 to 1000. PATTERN matches a whole name, case and all, and only `*` is special: it matches any characters, or none. It may be repeated, and only the last that matches a step applies. |
+| `--order recorded` | The default. It prefers the earliest recorded start, then the earliest recorded end, then the name that sorts first by character code. |
+| `--order longest` | Prefers the most work ahead, and breaks ties as `recorded` does. |
+| `--out PATH`, `-o PATH` | Also saves the replay, as asked, as a log in milliseconds. Its rows are in the order that the steps were chosen. |
+
+A replay begins at 0, on workers w1, w2 and so on, which are alike and run one step at a time.
+Whenever a worker is free and a step is ready, the preferred step starts on the lowest-numbered free
+worker. A step that takes no time is done before the next choice. Even in bad data, every step waits
+for all its prerequisites. It's refused if a pattern matches no step, or if either replay would need
+times of over 15 digits.
+
+**A replay is an estimate.** It knows nothing of dispatch delays, special workers or shared disks.
+And since it never keeps a worker free for a step that's about to be ready, more workers or a quicker
+step can occasionally lengthen a build.
+
+## Exit codes
 | Exit code | Meaning |
 |-|-|
 | 0 | All is well. |
@@ -59,8 +96,8 @@ says how early its step was, so check any that's more than your clocks could be 
 
 ## What's proved
 The proofs begin once the log's text has been split into rows, and end with the numbers that the
-chart and the table are made from. They hold for any log that's accepted, and don't rule out a
-crash.
+chart, the table and a replay's output are made from. They hold for any log and options that are
+accepted, and don't rule out a crash.
 - The steps are the log's rows. None is lost or made up, no two share a name, and each has its row's
   worker, times and prerequisites.
 - The chain's running and queued times add up to the build's length, from its first start to its
@@ -91,6 +128,16 @@ crash.
   sum. Dividing a total to get an average or a share is only tested.
 - A step's idle time is just the milliseconds of its counted queueing when its worker was running
   nothing.
+- In a replay, every step runs once, for just its scaled time, after all its prerequisites end. No
+  worker runs two steps at once, and no step queues while any of the replay's workers is free.
+- A step's scaled time comes from the last pattern that matches it, and is rounded down. Which names
+  a pattern matches is only tested.
+- A replay has the workers that were asked for, or else the most steps that the log has running in
+  one millisecond, and at least 1.
+- Each step's work ahead is as defined above, and a replay is never shorter than its figure with no
+  queueing. That this figure is the greatest work ahead is only tested.
+- A log with a replay's times and prerequisites has no flagged step, and its chain adds up to the
+  replay's length. That the saved file is such a log, and is accepted, is only tested.
 
 ## What's checked as it runs
 - Each step comes after its prerequisites in the reader's order, which the proofs rely on. If one
@@ -110,7 +157,12 @@ crash.
 - That the zero of the log's clock makes no difference, and that skewed clocks add no more to a
   chain step's queueing than they differ by.
 - The lanes' order and rows.
+- Which ready step and which free worker a replay chooses, and the order of its saved rows. Generated
+  replays are compared with a plain version that looks at every millisecond.
+- Which replays are refused, the five lines that are printed, and that the order of the log's rows
+  makes no difference to a replay.
 - That `--out` doesn't overwrite the log.
 - Size: logs of 200,000 steps, and chains of 50,000, take about a second, even if they're all ties.
   Each step on the chain is drawn by itself, so a chain that long makes an SVG that's too heavy for a
-  browser. One of 3,000 opens in a few seconds.
+  browser. One of 3,000 opens in a few seconds. Replaying 200,000 steps takes about a second too, on
+  1 worker or 1,000,000.
