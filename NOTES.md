@@ -1,13 +1,13 @@
 # Notes
 
 ## Open questions about the spec
-None.
+- The `--lanes` ticket merges the shared lane's steps "whatever their length", and makes no exception for the chain or for bad data. A step on the chain keeps its own bar there, since SPEC.md and rule 4 say that it's never merged away. So does a flagged step, as in every other lane. Should flagged steps merge there instead?
 
 ## Rules that must always hold
 1. The chain's running and waiting times add up to the build's length, to the millisecond, and none is negative.
 2. The chain ends with a step that ended last. Even in bad data, it follows the prerequisite that ended last, back to a step that has none.
 3. A step is ready when its last prerequisite ends, or when it starts if it's flagged. Even in bad data, time before its last prerequisite ends is never called its queueing, and no wait is negative.
-4. A step on the chain is never merged away, and merging loses no other step.
+4. A step on the chain is never merged away, even in the shared lane, and merging loses no other step.
 5. Every step that's recorded as starting before a prerequisite ended is flagged as bad data, and no other step is.
 6. The plot counts each busy worker once, and each waiting step once, as either queued or waiting for a prerequisite.
 7. In good data, no other way of breaking the ties gives a chain with less queueing.
@@ -16,6 +16,9 @@ None.
 10. In a replay, every step runs once, for just its scaled time, after all its prerequisites end, and no worker runs two steps at once.
 11. No step queues while any of the replay's workers is free.
 12. `chain` accepts a replay's saved log, flags nothing, and adds up to the "Replayed as asked" figure, which is never below the one with no queueing.
+13. With `--lanes N`, the chart has at most N + 1 lanes.
+14. `--lanes` changes no figure in the summary, the waterfall or the plots.
+15. With N workers or fewer, `--lanes N` changes nothing in the chart.
 
 ## Other rules
 - A log is refused if it has no steps, a blank or repeated step name, a blank worker, a semicolon in a step's name, a step that ends before it starts, a prerequisite that isn't in the log, or a cycle of prerequisites.
@@ -27,13 +30,15 @@ None.
 - In `chain`, "ready at" is never later than the next step's, (idle) covers only counted queueing, and "ran N ms more" is left out at 0.
 - The chart's summary, its waterfall and the chain's queueing in the lanes show what `chain` counts. The lanes' bars and the plots show recorded times.
 - A tooltip gives the recorded times, and its "last for" breaks ties as the chain does. A chain step's adds a line with what the chain counts, if that differs.
-- A step is tiny if it's under 4 pixels wide. Tiny steps merge if they're next to each other in one row, under a pixel apart.
+- A step is tiny if it's under 4 pixels wide. In a worker's own lane, tiny steps merge if they're next to each other in one row, under a pixel apart.
+- In the shared lane, a step on the chain or a flagged one neither joins two other steps into a bar nor splits them, and isn't in a merged bar's count. The lane's note counts every step.
+- Bars can overlap in the shared lane. Shorter ones are painted over longer ones, and the chain's over all the others, so a step that ran wholly during one on the chain can be hidden by it.
 - In the lanes, a step on the chain is at least 3 pixels wide, and is painted over any longer step. Two tiny ones at the same spot still overlap, but each has its own bar.
 - In the lanes, only the chain's steps are a strong red. The paler lines that join them go under every bar. No outline is paler than its shape, so a crowd of bars or flags stays visible.
 - The waterfall names the chain's 20 longest steps, by counted time, and totals the others in one row. The lanes and the `chain` command have every one.
 - "The chain's other steps" is in the chain's order, several to a line, and is never cut short. Each name is on a patch of its own, is shortened as in the waterfall, and has the tooltip that its waterfall bar would have had.
 - No names in that section overlap or leave the picture. Each is stretched or squeezed to the width that it would have in a terminal, whatever the reader's fonts.
-- A worker may run steps side by side. That isn't bad data: it gets more rows, and counts as one busy worker.
+- A worker may run steps side by side. That isn't bad data: its own lane gets more rows, and it counts as one busy worker.
 - Workers are sorted by name, and by the value of a number at the name's end.
 - Each plot has its own scale, and shows the average over each pixel. A count of 1 or more is at least 2 pixels high.
 - The chart names the first 5 cases of bad data, and marks every flagged step in its lane.
