@@ -267,6 +267,11 @@ fn without_overlaps(spans: [Span]) -> List<Span> {
   level.stretches.map(stretch => stretch.span)
 }
 
+// Returns for how long the worker was running something.
+pub fn Activity.busy_ms(self, build: Build, worker: Str) -> Int {
+  Int(@by_worker[worker].total(build.start, build.finish))
+}
+
 // Returns how much of a link's time in the queue its worker spent doing nothing. More workers
 // wouldn't have saved that part.
 pub fn Activity.idle_while_queued(self, build: Build, link: Link) -> Int {

@@ -1,17 +1,30 @@
 // Lays the steps out by worker.
+import ./activity { Activity }
 import ./build { Build, Step, StepId, Time }
+
+// How many workers may have a lane of their own.
+pub type LaneLimit = Int where 1 <= it <= 1_000_000
 
 // A worker gets more than one row only if it ran steps side by side.
 pub data Lane { worker: Text, first_row: Size, row_count: Size, steps: List<StepId> }
 
+// One row, below the other lanes, for all the workers that have none of their own.
+pub data SharedLane { row: Size, worker_count: Size, step_count: Size }
+
 // `row_of` has each step's row, counting from the top of the first lane.
-pub data Layout { lanes: List<Lane>, row_of: List<Size>, row_count: Size }
+pub data Layout { lanes: List<Lane>, row_of: List<Size>, row_count: Size, shared_lane: SharedLane? }
 
 pub fn lay_out(build: Build) -> Layout {
   var by_worker = Map<Text, List<StepId>>()
   for id, step in build.steps { by_worker.get_or_insert(step.worker, []).push(id) }
 
-  var layout = Layout { lanes: [], row_of: List.filled(build.steps.size, 0), row_count: 0 }
+  var layout = Layout {
+    lanes: [],
+    row_of: List.filled(build.steps.size, 0),
+    row_count: 0,
+    shared_lane: none,
+  }
+
   for worker in by_worker.keys().sorted_by(name => natural_key(name)) {
     steps = by_worker[worker].sorted_by(id => (build.steps[id].start, build.steps[id].end))
     var rows = Rows {}
@@ -24,6 +37,38 @@ pub fn lay_out(build: Build) -> Layout {
   }
 
   layout
+}
+
+// Leaves the busiest workers their lanes, and moves the others' steps to a shared one.
+pub fn Layout.keep_busiest(edit self, limit: LaneLimit, build: Build, load: Activity) {
+  require @shared_lane is none
+
+  if @lanes.size <= limit { return }
+
+  busy_ms = @lanes.map(lane => load.busy_ms(build, lane.worker))
+  kept = pick_busiest(busy_ms, limit).map(at => @lanes[at])
+  shared_row = kept.sum(lane => lane.row_count)
+  shared_lane = SharedLane {
+    row: shared_row,
+    worker_count: @lanes.size - limit,
+    step_count: @row_of.size - kept.sum(lane => lane.steps.size),
+  }
+
+  var lanes = List<Lane>(), row_of = List.filled(@row_of.size, shared_lane.row), first_row = 0
+  for lane in kept {
+    for id in lane.steps { row_of[id] = first_row + @row_of[id] - lane.first_row }
+    lanes.push(Lane { ..lane, first_row })
+    first_row += lane.row_count
+  }
+
+  self = Layout { lanes, row_of, row_count: shared_row + 1, shared_lane }
+}
+
+// Returns the positions of the greatest times, in order. A tie goes to the earlier position.
+fn pick_busiest(busy_ms: [Int], count: Size) -> List<Int> {
+  var ranking = List.filled_by(busy_ms.size, at => at)
+  ranking.sort_by(at => (-busy_ms[at], at))
+  ranking.first_items(count).sorted()
 }
 
 // One worker's rows. Each that's in use is paired with the time that it's free again.

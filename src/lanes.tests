@@ -1,4 +1,4 @@
-import ./made_up { Few, Sketches, build_from, build_of }
+import ./made_up { Few, Sketches, build_from, build_of, with_many_ties }
 
 test "workers are in order of name, with numbers by value" {
   build =
@@ -54,5 +54,71 @@ test "a step goes in the first of its worker's rows that's free" (sketches: Sket
         )
       }
     }
+  }
+}
+
+fn busiest_of(build: Build, limit: LaneLimit) -> Layout {
+  var layout = lay_out(build)
+  layout.keep_busiest(limit, build, activity.measure(build))
+  layout
+}
+
+test "steps side by side count once toward the busiest, and a tie goes to the first lane" {
+  build = build_from(["a,w1,0,20,", "b,w1,0,20,", "c,w10,0,30,", "d,w2,40,70,", "e,z,0,98,"])
+  layout = busiest_of(build, 2)
+  expect layout.lanes.map(lane => lane.worker) == ["w2", "z"]
+  expect layout.shared_lane == SharedLane { row: 2, worker_count: 2, step_count: 3 }
+}
+
+test "a lane that's kept moves up with all its rows" {
+  build = build_from(["a,w1,0,1,", "b,w1,0,1,", "c,w2,0,9,", "d,w2,1,9,", "e,w3,2,9,"])
+  layout = busiest_of(build, 2)
+  expect layout.row_of == [3, 3, 0, 1, 2] and layout.row_count == 4
+  expect layout.lanes.map(lane => (lane.first_row, lane.row_count)) == [(0, 2), (2, 1)]
+}
+
+test "the busiest keep their lanes, as if the others weren't there" (
+  sketches: Sketches,
+  has_ties: Bool,
+  more_lanes: Few,
+) {
+  build = build_of(if has_ties { with_many_ties(sketches) } else { sketches }, allow_bad_data: true)
+  limit = 1 + more_lanes
+  workers = lay_out(build).lanes.map(lane => lane.worker)
+  layout = busiest_of(build, limit)
+  if workers.size <= limit {
+    expect layout == lay_out(build)
+    return
+  }
+
+  var busy = List.filled(workers.size, 0), kept = List<Text>()
+  for at, worker in workers {
+    for now in build.start..build.finish {
+      busy[at] += Int(
+        build.steps.any(step => step.worker == worker and step.start <= now < step.end)
+      )
+    }
+  }
+
+  for at, worker in workers {
+    ahead = busy.count(ms => ms > busy[at]) + busy[..at].count(ms => ms == busy[at])
+    if ahead < limit { kept.push(worker) }
+  }
+
+  own_steps = build.steps.filter(step => kept.has(step.worker))
+  alone = lay_out(Build(own_steps.map(step => Step { ..step, needs: [] })))
+  expect layout.lanes.map(
+    lane => (lane.worker[..], lane.first_row, lane.row_count, lane.steps.size)
+  ) == alone.lanes.map(lane => (lane.worker[..], lane.first_row, lane.row_count, lane.steps.size))
+  expect layout.row_count == alone.row_count + 1
+  expect layout.shared_lane == SharedLane {
+    row: alone.row_count,
+    worker_count: workers.size - limit,
+    step_count: build.steps.size - own_steps.size,
+  }
+
+  for id, step in build.steps {
+    own_id = own_steps.find_where(own => own.name == step.name)
+    expect layout.row_of[id] == (own_id.map(at => alone.row_of[at]) else alone.row_count)
   }
 }

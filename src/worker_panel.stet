@@ -70,7 +70,7 @@ fn draw_lane(
   }
 
   picture.row_name(strip, lane.worker)
-  busy = wording.share(load.by_worker[lane.worker].total(build.start, build.finish), build.length())
+  busy = wording.share(load.busy_ms(build, lane.worker), build.length())
   summary = "{lane.steps.size.with_noun("step", "steps")}, {busy} busy"
   picture.label("note end", picture.figures_right(), strip.middle(), summary)
 }
