@@ -12,23 +12,31 @@ spec fn is_narrower(ms: Int, pixels: Int, scale: Scale) -> Bool {
   ms * scale.pixels < pixels * scale.ms
 }
 
-spec fn may_merge(build: Build, links: [Link], scale: Scale, id: StepId) -> Bool {
+spec fn may_merge(build: Build, links: [Link], scale: Scale, is_shared: Bool, id: StepId) -> Bool {
   id < build.steps.size
-    and is_narrower(build.steps[id].end - build.steps[id].start, 4, scale)
+    and (is_shared or is_narrower(build.steps[id].end - build.steps[id].start, 4, scale))
     and not links.any(link => link.step == id)
     and not build.is_flagged(id)
 }
 
-// The bar is in its steps' row, from the start of the first to the end of the last.
+// The bar is in its steps' row, from the start of the first to the latest of their ends.
 spec fn is_in_place(build: Build, row_of: [Size], bar: Bar) -> Bool {
   bar.steps.size > 0
     and (every id in bar.steps { id < build.steps.size and row_of.get(id) == bar.row })
     and bar.start == build.steps[bar.steps[0]].start
-    and bar.end == build.steps[bar.steps[bar.steps.size - 1]].end
+    and (every id in bar.steps { build.steps[id].end <= bar.end })
+    and any id in bar.steps { build.steps[id].end == bar.end }
 }
 
-// Merges each run of tiny steps in a row, and gives every other step a bar of its own.
-pub fn arrange(build: Build, links: [Link], row_of: [Size], scale: Scale) -> List<Bar> {
+// Merges each run of tiny steps in a row, and gives every other step a bar of its own. In the
+// shared lane's row, steps can overlap, and merge whatever their length.
+pub fn arrange(
+  build: Build,
+  links: [Link],
+  row_of: [Size],
+  scale: Scale,
+  shared_row: Size? = none,
+) -> List<Bar> {
   // Every step is in exactly one bar.
   claim is_permutation(result.flat_map(bar => bar.steps), range_list(0, build.steps.size))
 
@@ -47,15 +55,17 @@ pub fn arrange(build: Build, links: [Link], row_of: [Size], scale: Scale) -> Lis
 
   claim every bar in result { is_in_place(build, row_of, bar) }
 
-  // Only tiny steps are merged, and neighbors that may merge are only left a pixel or more apart.
+  // Outside the shared row, only tiny steps are merged. Neighbors that may merge are only left a
+  // pixel or more apart.
   claim every bar in result {
-    bar.steps.size == 1 or every id in bar.steps { may_merge(build, links, scale, id) }
+    bar.steps.size == 1
+      or every id in bar.steps { may_merge(build, links, scale, bar.row == shared_row, id) }
   }
 
   claim every at in 1..result.size {
     if result[at - 1].row == result[at].row
-        and may_merge(build, links, scale, result[at - 1].steps[0])
-        and may_merge(build, links, scale, result[at].steps[0]) {
+        and may_merge(build, links, scale, result[at].row == shared_row, result[at - 1].steps[0])
+        and may_merge(build, links, scale, result[at].row == shared_row, result[at].steps[0]) {
       not is_narrower(result[at].start - result[at - 1].end, 1, scale)
     }
   }
@@ -63,18 +73,29 @@ pub fn arrange(build: Build, links: [Link], row_of: [Size], scale: Scale) -> Lis
   // A merged bar hides no idle time that's a pixel long.
   claim every bar in result {
     every at in 1..bar.steps.size {
-      is_narrower(build.steps[bar.steps[at]].start - build.steps[bar.steps[at - 1]].end, 1, scale)
+      any earlier in 0..at {
+        is_narrower(
+          build.steps[bar.steps[at]].start - build.steps[bar.steps[earlier]].end,
+          1,
+          scale,
+        )
+      }
     }
   }
 
   on_chain = Set.of(links.map(link => link.step))
   can_merge = List.filled_by(build.steps.size, id => {
     is_tiny = build.steps[id].end - build.steps[id].start < scale.ms_to_fill(tiny_pixels)
-    is_tiny and not on_chain.has(id) and not build.is_flagged(id)
+    (is_tiny or row_of[id] == shared_row) and not on_chain.has(id) and not build.is_flagged(id)
   })
 
+  // In the shared row, the steps that can't merge come last, so that they don't split the others.
   var order: List<StepId> = List.filled_by(build.steps.size, id => id)
-  order.sort_by(id => (row_of[id], build.steps[id].start, build.steps[id].end))
+  order.sort_by(id => {
+    is_set_aside = row_of[id] == shared_row and not can_merge[id]
+    (row_of[id], is_set_aside, build.steps[id].start, build.steps[id].end)
+  })
+
   merge(build, order, row_of, can_merge, scale.ms_to_fill(1))
 }
 
@@ -92,9 +113,10 @@ spec fn are_apart(bars: [Bar], can_merge: [Bool], least_gap: Int) -> Bool {
 
 spec fn is_unbroken(build: Build, bar: Bar, least_gap: Int) -> Bool {
   every at in 1..bar.steps.size {
-    bar.steps[at] < build.steps.size
-      and bar.steps[at - 1] < build.steps.size
-      and build.steps[bar.steps[at]].start - build.steps[bar.steps[at - 1]].end < least_gap
+    bar.steps[at] < build.steps.size and any earlier in 0..at {
+      bar.steps[earlier] < build.steps.size
+        and build.steps[bar.steps[at]].start - build.steps[bar.steps[earlier]].end < least_gap
+    }
   }
 }
 
@@ -126,7 +148,7 @@ fn merge(
         and last.row == row_of[id]
         and step.start - last.end < visible_gap {
       last.steps.push(id)
-      last.end = step.end
+      last.end = max(last.end, step.end)
     } else {
       bars.push(Bar { row: row_of[id], start: step.start, end: step.end, steps: [id] })
     }

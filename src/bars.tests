@@ -1,6 +1,6 @@
 import ./chain
 import ./lanes
-import ./made_up { Brief, Sketches, build_from, build_of }
+import ./made_up { Brief, Few, Sketches, build_from, build_of }
 
 // At 10 ms a pixel, lists the bars, with + between merged steps.
 fn bars_of(rows: [Str]) -> Text {
@@ -37,5 +37,68 @@ test "a bar is in its steps' row, and spans just them" (sketches: Sketches, scal
     expect bar.steps.all(id => row_of[id] == bar.row)
     expect bar.steps.map(id => build.steps[id].start).min() == bar.start
     expect bar.steps.map(id => build.steps[id].end).max() == bar.end
+  }
+}
+
+// Every worker but main is in the shared lane, which is row 1.
+fn shared_bars(build: Build, ms_per_pixel: Int) -> List<Bar> {
+  row_of: List<Size> = build.steps.map(step => if step.worker == "main" { 0 } else { 1 })
+  scale = Scale { ms: ms_per_pixel, pixels: 1 }
+  arrange(build, chain.find(build), row_of, scale, shared_row: 1).filter(bar => bar.row == 1)
+}
+
+// At 10 ms a pixel, lists the shared lane's bars, each with its times.
+fn shared_bars_of(rows: [Str]) -> List<Text> {
+  build = build_from(rows)
+  shared_bars(build, 10).map(bar => {
+    "{bar.steps.map(id => build.steps[id].name).join("+")} {bar.start}..{bar.end}"
+  })
+}
+
+test "in the shared lane, steps of any length merge, as far as their latest end" {
+  expect shared_bars_of([
+    "a,w1,0,300,", "b,w2,50,100,", "c,w3,309,400,", "d,w4,310,320,", "e,w5,410,500,",
+    "last,main,0,999,",
+  ]) == ["a+b+c+d 0..400", "e 410..500"]
+}
+
+test "in the shared lane, a step on the chain or a flagged one is alone, and splits nothing" {
+  needs = each("", "last")
+  last = if needs == "" { "last,main,200,999,odd" } else { "last,main,0,999," }
+  expect shared_bars_of(["a,w1,0,300,", "odd,w2,100,200,{needs}", "b,w3,250,400,", last])
+    == ["a+b 0..400", "odd 100..200"]
+}
+
+test "in the shared lane, a step on the chain doesn't join the steps on either side of it" {
+  expect shared_bars_of(["a,w1,0,100,", "gen,w2,50,200,", "b,w3,150,300,", "last,main,200,999,gen"])
+    == ["a 0..100", "b 150..300", "gen 50..200"]
+}
+
+test "the shared lane's bars are the groups that near steps make, pair by pair" (
+  sketches: Sketches,
+  scale: Few,
+) {
+  build = build_of(sketches, allow_bad_data: true)
+  (links, ms_per_pixel) = (chain.find(build), scale + 1)
+  ids = List.filled_by(build.steps.size, id => id)
+  mergeable = ids.filter(id => not links.any(link => link.step == id) and not build.is_flagged(id))
+  var group_of = copy ids
+  for a in mergeable {
+    for b in mergeable {
+      (one, other) = (build.steps[a], build.steps[b])
+      if max(one.start, other.start) - min(one.end, other.end) < ms_per_pixel {
+        group_of = group_of.map(group => if group == group_of[b] { group_of[a] } else { group })
+      }
+    }
+  }
+
+  bars = shared_bars(build, ms_per_pixel)
+  expect bars.size == Set.of(group_of).size
+  for id in ids {
+    [bar] = bars.filter(each => each.steps.has(id)) else panic("s{id} isn't in just one bar")
+    group = ids.filter(other => group_of[other] == group_of[id])
+    expect bar.steps.map(step => Int(step)).sorted() == group
+    expect group.map(step => build.steps[step].start).min() == bar.start
+    expect group.map(step => build.steps[step].end).max() == bar.end
   }
 }
