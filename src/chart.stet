@@ -5,6 +5,7 @@ import ./build { Build }
 import ./canvas { Canvas, Strip, Width }
 import ./chain { Link }
 import ./chain_panel
+import ./lanes { LaneLimit }
 import ./wording
 import ./worker_panel
 
@@ -19,15 +20,18 @@ table Key | meaning: Str {
   merged  | "tiny steps, merged"
 }
 
-pub fn svg(build: Build, width: Width) -> Text {
+pub fn svg(build: Build, width: Width, lane_limit: LaneLimit? = none) -> Text {
   links = chain.find(build)
   load = activity.measure(build)
+  var layout = lanes.lay_out(build)
+  if lane_limit is some(limit) { layout.keep_busiest(limit, build, load) }
+
   var picture = Canvas(build, width)
   draw_summary(edit picture, build, links, load.by_worker.size)
   draw_bad_data(edit picture, build)
-  draw_legend(edit picture)
+  draw_legend(edit picture, has_shared_lane: layout.shared_lane is not none)
   chain_panel.draw(edit picture, build, links)
-  worker_panel.draw(edit picture, build, links, load)
+  worker_panel.draw(edit picture, build, links, load, layout)
   activity_panel.draw(edit picture, build, load)
   chain_panel.draw_other_steps(edit picture, build, links)
   picture.svg()
@@ -74,12 +78,13 @@ fn draw_bad_data(edit picture: Canvas, build: Build) {
   picture.y = frame.top + frame.height + 10
 }
 
-fn draw_legend(edit picture: Canvas) {
+fn draw_legend(edit picture: Canvas, has_shared_lane: Bool) {
   strip = picture.next_strip(24)
   var left = canvas.margin
   for key in Key.all {
+    meaning = if key == :merged and has_shared_lane { "steps, merged" } else { key.meaning }
     picture.box(key.name, left, 18, Strip { top: strip.middle() - 6, height: 12 })
-    picture.label("note", left + 24, strip.middle(), key.meaning)
-    left += 44 + key.meaning.size * 6
+    picture.label("note", left + 24, strip.middle(), meaning)
+    left += 44 + meaning.size * 6
   }
 }

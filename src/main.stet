@@ -6,6 +6,7 @@ import ./build { Build }
 import ./build_log
 import ./canvas
 import ./chart
+import ./lanes
 import ./replay { Changes, Replay }
 import ./replay_report
 import ./report
@@ -27,6 +28,7 @@ type Command =
 data ChartOptions {
   out: cli.File?,              // save the chart here, and don't print it
   width: canvas.Width = 1400,  // in pixels. A wider chart merges fewer steps
+  lanes: lanes.LaneLimit?,     // keep the N busiest workers' lanes, and put the others in one
 }
 
 data ReplayOptions {
@@ -38,7 +40,10 @@ data ReplayOptions {
 }
 
 Options is cli.Cli { command as "COMMAND" }
-ChartOptions is cli.Cli { out as "-o --out", width as "-w --width" }
+
+ChartOptions is cli.Cli {
+  out as "-o --out", width as "-w --width", lanes as "--lanes N"
+}
 
 ReplayOptions is cli.Cli {
   workers as "--workers N",
@@ -132,7 +137,7 @@ fn run(command: Command) -> u8 {
   match command {
     :chart(log, options) => {
       build = read_build(log, options.out?.path())
-      write(chart.svg(build, options.width), options.out?.path())
+      write(chart.svg(build, options.width, options.lanes), options.out?.path())
       flag_bad_data(build)
     }
     :chain(log) => {

@@ -1,6 +1,7 @@
 // These tests run the real main on a simulated machine.
 import server/scenarios { CommandResult, read_file, run_command, start_command }
 import ./made_up { Sketches, build_of, log_of }
+import ./read_back { Drawn, drawn, labels, panel }
 
 const good_log = """
   step,worker,start,end,needs
@@ -424,6 +425,100 @@ test "chart says why it can't save, and never overwrites the log" with scenarios
     expect read_file("good.csv") == good_log
     expect run_command("chart good.csv -o nowhere/out.svg").exit_code == 3
     expect run_command("chart good.csv --width 999").exit_code == 2
+  })
+}
+
+// A pixel is 100 ms.
+const pods_log = """
+  step,worker,start,end,needs
+  configure,main,0,10000,
+  compile,main,10000,70000,configure
+  link,main,70000,98000,compile
+  docs,pod-1,10000,40000,configure
+  lint,pod-2,15000,20000,configure
+  test a,pod-3,40099,50000,configure
+  test b,pod-4,50100,60000,configure
+  """
+
+fn saved_chart(input: Str, options: Str) -> Text {
+  expect run_command("chart - {options} -o build.svg", input) == CommandResult {}
+  read_file("build.svg") else panic("no chart was saved")
+}
+
+fn lane_bars(picture: Str, class: Str) -> List<Drawn> {
+  drawn(panel(picture, "Steps by worker"), class)
+}
+
+// Returns each lane's name and note.
+fn lane_labels(picture: Str) -> List<Text> {
+  lines = panel(picture, "Steps by worker").lines()
+  labels(lines.filter(line => line.contains(" end' ")).join("\n"))
+}
+
+test "--lanes puts all but the busiest workers in one lane, and merges their steps" with scenarios {
+  with_tool(() => {
+    picture = saved_chart(pods_log, "--lanes 1")
+    expect lane_labels(picture) == ["main", "3 steps, 100% busy", "4 other workers", "4 steps"]
+    [merged] = lane_bars(picture, "merged") else panic("there's one merged bar")
+    expect (merged.x, merged.width) == (320.0, 400.0) and merged.tip == "3 steps in 40s"
+    [alone] = lane_bars(picture, "step") else panic("one step has no neighbor")
+    expect (alone.x, alone.y, alone.width) == (721.0, merged.y, 99.0)
+    expect alone.tip.starts_with("test b on pod-4\n") and labels(picture).has("test b")
+    expect labels(picture).has("7 steps on 5 workers took 1m 38s.")
+    expect labels(picture).has("steps, merged") and not picture.contains("tiny")
+  })
+}
+
+test "steps in the shared lane that are a pixel apart aren't merged" with scenarios {
+  with_tool(() => {
+    picture = saved_chart(pods_log, "--lanes 2")
+    expect lane_labels(picture)
+      == ["main", "3 steps, 100% busy", "pod-1", "1 step, 31% busy", "3 other workers", "3 steps"]
+    expect lane_bars(picture, "merged").is_empty() and lane_bars(picture, "step").size == 4
+    expect labels(picture).has("steps, merged")
+  })
+}
+
+test "one worker can be alone in the shared lane" with scenarios {
+  with_tool(() => {
+    expect lane_labels(saved_chart(pods_log, "--lanes 4")) == [
+      "main", "3 steps, 100% busy", "pod-1", "1 step, 31% busy", "pod-3", "1 step, 10% busy",
+      "pod-4", "1 step, 10% busy", "1 other worker", "1 step",
+    ]
+  })
+}
+
+test "--lanes changes nothing if every worker fits" with scenarios {
+  limit = each(5, 1_000_000)
+  with_tool(() => {
+    expect saved_chart(pods_log, "--lanes {limit}") == saved_chart(pods_log, "")
+  })
+}
+
+test "--lanes goes by busy time, and then by the lanes' order" with scenarios {
+  input = """
+    step,worker,start,end,needs
+    build,z,0,98000,
+    a,w10,0,30000,
+    b,w2,40000,70000,
+    c,w1,0,20000,
+    d,w1,0,20000,
+    """
+  with_tool(() => {
+    picture = saved_chart(input, "--lanes 2")
+    expect lane_labels(picture)
+      == ["w2", "1 step, 31% busy", "z", "1 step, 100% busy", "2 other workers", "3 steps"]
+    expect lane_bars(picture, "merged").map(bar => bar.tip) == ["3 steps in 30s"]
+    expect lane_bars(picture, "step").size == 1
+  })
+}
+
+test "a bad --lanes is refused, and nothing is saved" with scenarios {
+  value = each("0", "1000001", "-1", "1.5", "all", "")
+  with_tool(() => {
+    outcome = run_command("chart - --lanes '{value}' -o build.svg", input: pods_log)
+    expect outcome.exit_code == 2 and outcome.stdout == "" and outcome.stderr.contains("--lanes")
+    expect read_file("build.svg") is none
   })
 }
 

@@ -4,29 +4,32 @@ import ./bars { Bar }
 import ./build { Build }
 import ./canvas { Canvas, Strip }
 import ./chain { Link }
-import ./lanes { Lane }
+import ./lanes { Layout }
 import ./wording
 
 const row_height = 24
 const bar_height = 15
 const queue_height = 4
 
-pub fn draw(edit picture: Canvas, build: Build, links: [Link], load: Activity) {
-  layout = lanes.lay_out(build)
+pub fn draw(edit picture: Canvas, build: Build, links: [Link], load: Activity, layout: Layout) {
   picture.heading("Steps by worker")
   picture.axis()
   area = picture.next_strip(layout.row_count * row_height)
-  for index, lane in layout.lanes {
-    draw_lane(edit picture, build, load, lane, area, index % 2 == 0)
-  }
-
+  draw_lanes(edit picture, build, load, layout, area)
   picture.grid(area)
   draw_handovers(edit picture, links, layout.row_of, area)
 
   on_chain = Map.of(links, link => (link.step, link))
-  all_bars = bars.arrange(build, links, layout.row_of, picture.scale())
-  for bar in all_bars.filter(bar => not on_chain.has(bar.steps[0])) {
+  shared_row = layout.shared_lane?.row
+  all_bars = bars.arrange(build, links, layout.row_of, picture.scale(), shared_row)
+  for bar in all_bars.filter(bar => bar.row != shared_row and not on_chain.has(bar.steps[0])) {
     draw_bar(edit picture, build, bar, bar_strip(area, bar.row), link: none)
+  }
+
+  // A flagged step can overlap other bars in the shared lane, so the briefest go on top.
+  shared_bars = all_bars.filter(bar => bar.row == shared_row and not on_chain.has(bar.steps[0]))
+  for bar in shared_bars.sorted_by(bar => bar.start - bar.end) {
+    draw_shared_bar(edit picture, build, bar, bar_strip(area, bar.row))
   }
 
   for link in links.filter(link => link.queued() > 0) {
@@ -47,6 +50,10 @@ pub fn draw(edit picture: Canvas, build: Build, links: [Link], load: Activity) {
   }
 }
 
+fn lane_strip(area: Strip, first_row: Int, row_count: Int) -> Strip {
+  Strip { top: area.top + first_row * row_height, height: row_count * row_height }
+}
+
 fn bar_strip(area: Strip, row: Int) -> Strip {
   Strip { top: area.top + row * row_height + 3, height: bar_height }
 }
@@ -56,23 +63,29 @@ fn queue_strip(area: Strip, row: Int) -> Strip {
   Strip { top: bar_strip(area, row).top + bar_height + 1, height: queue_height }
 }
 
-fn draw_lane(
-  edit picture: Canvas,
-  build: Build,
-  load: Activity,
-  lane: Lane,
-  area: Strip,
-  is_shaded: Bool,
-) {
-  strip = Strip { top: area.top + lane.first_row * row_height, height: lane.row_count * row_height }
-  if is_shaded {
+fn draw_lanes(edit picture: Canvas, build: Build, load: Activity, layout: Layout, area: Strip) {
+  for index, lane in layout.lanes {
+    strip = lane_strip(area, lane.first_row, lane.row_count)
+    busy = wording.share(load.busy_ms(build, lane.worker), build.length())
+    note = "{lane.steps.size.with_noun("step", "steps")}, {busy} busy"
+    draw_lane(edit picture, index, strip, lane.worker, note)
+  }
+
+  if layout.shared_lane is some(lane) {
+    name = lane.worker_count.with_noun("other worker", "other workers")
+    note = lane.step_count.with_noun("step", "steps")
+    draw_lane(edit picture, layout.lanes.size, lane_strip(area, lane.row, 1), name, note)
+  }
+}
+
+// `index` counts the lanes above this one.
+fn draw_lane(edit picture: Canvas, index: Int, strip: Strip, name: Str, note: Str) {
+  if index % 2 == 0 {
     picture.box("band", canvas.margin, picture.width - 2 * canvas.margin, strip)
   }
 
-  picture.row_name(strip, lane.worker)
-  busy = wording.share(load.busy_ms(build, lane.worker), build.length())
-  summary = "{lane.steps.size.with_noun("step", "steps")}, {busy} busy"
-  picture.label("note end", picture.figures_right(), strip.middle(), summary)
+  picture.row_name(strip, name)
+  picture.label("note end", picture.figures_right(), strip.middle(), note)
 }
 
 // Joins each link to the one before it. A long chain has enough of these lines to hide any bar
@@ -93,7 +106,7 @@ fn draw_bar(edit picture: Canvas, build: Build, bar: Bar, strip: Strip, link: Li
       "first: {build.steps[bar.steps[0]].name}",
       "last: {build.steps[bar.steps[bar.steps.size - 1]].name}",
     ]
-    return picture.span("merged", bar.start, bar.end, strip, tips, min_width: 1.0)
+    return draw_merged(edit picture, bar, strip, tips)
   }
 
   (class, min_width, name_class, tips) = if link is some(counted) {
@@ -104,4 +117,14 @@ fn draw_bar(edit picture: Canvas, build: Build, bar: Bar, strip: Strip, link: Li
 
   picture.span(class, bar.start, bar.end, strip, tips, min_width)
   picture.span_name(name_class, bar.start, bar.end, strip, build.steps[id].name)
+}
+
+fn draw_shared_bar(edit picture: Canvas, build: Build, bar: Bar, strip: Strip) {
+  if bar.steps.size == 1 { return draw_bar(edit picture, build, bar, strip, link: none) }
+  tip = "{bar.steps.size.with_commas()} steps in {wording.duration(bar.end - bar.start)}"
+  draw_merged(edit picture, bar, strip, [tip])
+}
+
+fn draw_merged(edit picture: Canvas, bar: Bar, strip: Strip, tips: [Text]) {
+  picture.span("merged", bar.start, bar.end, strip, tips, min_width: 1.0)
 }
