@@ -1,6 +1,7 @@
 import ./activity
 import ./build { Step }
 import ./chart
+import ./lanes
 import ./made_up { Sketch, Sketches, build_from, build_of }
 import ./read_back { attribute, is_near, labels, panel, x_of }
 
@@ -67,13 +68,15 @@ fn outline_in(plot: Str, class: Str, baseline: F64, middles: [F64]) -> List<F64>
 }
 
 // Checks the chart of a build that's `slowdown` times as slow against a census of the original.
-fn expect_plots_match_census(original: Build, slowdown: Int) {
+fn expect_plots_match_census(original: Build, slowdown: Int, lane_limit: lanes.LaneLimit? = none) {
   build = Build(original.steps.map(step => {
     Step { ..step, start: step.start * slowdown, end: step.end * slowdown }
   }))
 
   length = build.finish - build.start
-  plots = panel(chart.svg(build, 1400), "Busy workers").split_text("<rect class='band'").list()[1..]
+  plots = panel(chart.svg(build, 1400, lane_limit), "Busy workers")
+    .split_text("<rect class='band'")
+    .list()[1..]
   expect plots.size == 3
   for at, counts in census(original) {
     (class, name) = [
@@ -132,4 +135,8 @@ test "thousands are written with commas" {
   rows = List.filled_by(1500, n => "s{n},w,1000,1000,") + ["first,w,0,0,", "last,w,0,1250,"]
   expect labels(plots_of(rows.map(row => row[..])))[6..10]
     == ["steps queued", "1,500", "peak 1,500", "average 1,200.0"]
+}
+
+test "the plots still count each worker that's in the shared lane" (sketches: Sketches) {
+  expect_plots_match_census(build_of(sketches, allow_bad_data: true), slowdown: 1, lane_limit: 1)
 }

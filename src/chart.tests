@@ -1,8 +1,8 @@
 import ./build { Step, Time }
 import ./build_log
-import ./made_up { Brief, Sketch, Sketches, build_from, build_of }
+import ./made_up { Brief, Few, Sketch, Sketches, build_from, build_of }
 import ./paint { color_of, style_of }
-import ./read_back { drawn, is_near, panel, x_of }
+import ./read_back { drawn, is_near, labels, panel, x_of }
 import ./report
 import ./sample
 
@@ -109,7 +109,7 @@ test "two tiny steps at the same spot on a long chain are both named" {
   for n in 1..20 { rows.push("s{n},w,{n * 60_000},{(n + 1) * 60_000},s{n - 1}") }
   rows.push("write stamp,w,1200000,1200005,s19")
   rows.push("touch done,w,1200005,1200010,write stamp")
-  texts = read_back.labels(svg(build_from(rows.map(row => row[..])), 1400))
+  texts = labels(svg(build_from(rows.map(row => row[..])), 1400))
   expect texts.last_items(3) == ["The chain&#39;s other steps", "write stamp", "touch done"]
 }
 
@@ -352,7 +352,7 @@ test "the legend gives the fill of each kind of bar, and no two are the same" {
   var legend = Map<Text, Text>()
   for entry in top.split_text("<rect class='") {
     if entry.contains("<text class='note'") {
-      legend[read_back.labels(entry)[0]] =
+      legend[labels(entry)[0]] =
         style_of(picture, entry.cut('\'').0, "fill") else panic("a key has no fill")
     }
   }
@@ -369,4 +369,29 @@ test "the legend gives the fill of each kind of bar, and no two are the same" {
     expect panels.contains("<rect class='{class}'")
     expect style_of(picture, class, "fill") == legend[meaning]
   }
+}
+
+test "a limit on the lanes changes just them and the legend, and only if some don't fit" (
+  sketches: Sketches,
+  more_lanes: Few,
+) {
+  (build, limit) = (build_of(sketches, allow_bad_data: true), 1 + more_lanes)
+  (full, short) = (svg(build, 1400), svg(build, 1400, limit))
+  if Set.of(build.steps.map(step => step.worker)).size <= limit {
+    expect short == full
+    return
+  }
+
+  expect panel(short, "Steps by worker").count("<text class='name end'") == limit + 1
+  expect above_lanes(short) == above_lanes(full).replace(">tiny steps, merged<", ">steps, merged<")
+  expect labels(below_lanes(short)) == labels(below_lanes(full))
+}
+
+// This leaves out the first line, which has the picture's height.
+fn above_lanes(picture: Str) -> Str {
+  picture.cut_text("Steps by worker").0.cut('\n').1 else panic("there's only one line")
+}
+
+fn below_lanes(picture: Str) -> Str {
+  picture.cut_text("Busy workers against").1 else panic("there are no plots")
 }

@@ -1,9 +1,9 @@
 import ./build { Step, StepId }
 import ./chain
 import ./chart
-import ./made_up { Brief, Sketches, build_from, build_of }
+import ./made_up { Brief, Few, Sketches, build_from, build_of }
 import ./paint { Patch, color_at }
-import ./read_back { attribute, drawn, is_near, labels, panel, x_of }
+import ./read_back { Drawn, attribute, drawn, is_near, labels, panel, x_of }
 
 // A long last step makes a pixel `ms_per_pixel` wide, which crowds the others together.
 fn crowded_build(sketches: Sketches, ms_per_pixel: Brief) -> Build {
@@ -205,4 +205,88 @@ test "only a step on the chain is red, and no line covers a step or its queueing
       expect color_at(painted, x, queue.y + 1.0) == amber
     }
   }
+}
+
+fn short_chart(build: Build, limit: lanes.LaneLimit) -> Text { chart.svg(build, 1400, limit) }
+
+test "in the shared lane, the chain and bad data keep their bars, over the merged one" {
+  build = build_from([
+    "hog,main,0,9000,", "a,p1,0,6000,", "b,p2,500,7000,", "gen,p3,1000,2000,",
+    "early,p4,3000,4000,hog", "link,p5,8000,9800,gen",
+  ])
+  svg = short_chart(build, 1)
+  (picture, painted) = (panel(svg, "Steps by worker"), paint.patches(svg, "Steps by worker"))
+  top = top_of(picture, 1)
+  expect labels(picture).has("5 other workers") and labels(picture).has("5 steps")
+  expect drawn(picture, "merged").map(bar => bar.tip) == ["2 steps in 7s"]
+  expect drawn(picture, "chain-step").map(bar => (bar.x, bar.y, bar.width))
+    == [(1020.0, top + 3.0, 180.0), (320.0, top + 3.0, 100.0)]
+  expect drawn(picture, "queued").map(bar => (bar.x, bar.y, bar.width))
+    == [(220.0, top + 19.0, 100.0), (420.0, top + 19.0, 600.0)]
+  expect color_at(painted, 370.0, top + 10.0).is_strong_red()
+  expect color_at(painted, 520.0, top + 10.0) == paint.color_of(svg, "step", "stroke")
+  expect picture.contains("<path class='flag' d='M520 {top + 7.0}l")
+}
+
+test "a long flagged step doesn't hide a shorter bar in the shared lane" {
+  build = build_from(["hog,main,0,9800,", "early,p1,0,9000,hog", "a,p2,1000,2000,"])
+  expect drawn(panel(short_chart(build, 1), "Steps by worker"), "step").map(bar => bar.width)
+    == [900.0, 100.0]
+}
+
+test "with a shared lane, each step shows in its row, in red if it's on the chain" (
+  sketches: Sketches,
+  has_tiny_steps: Bool,
+  more_lanes: Few,
+) {
+  (build, limit) = (lanes_build(sketches, has_tiny_steps), 1 + more_lanes)
+  svg = short_chart(build, limit)
+  (picture, painted) = (panel(svg, "Steps by worker"), paint.patches(svg, "Steps by worker"))
+  links = chain.find(build)
+  var layout = lanes.lay_out(build)
+  layout.keep_busiest(limit, build, activity.measure(build))
+
+  (on_chain, others) = (drawn(picture, "chain-step"), drawn(picture, "step"))
+  merged = drawn(picture, "merged").sum(bar => bar.tip.cut(' ').0.to_int() else panic("no count"))
+  expect on_chain.size == links.size and on_chain.size + others.size + merged == build.steps.size
+  for id, step in build.steps {
+    (top, is_on_chain) = (top_of(picture, layout.row_of[id]), links.any(link => link.step == id))
+    if is_on_chain or build.is_flagged(id) {
+      (shapes, min_width) = if is_on_chain { (on_chain, 3.0) } else { (others, 1.5) }
+      expect shapes.any(shape => {
+        shape.tip.starts_with("{step.name} on {step.worker}\n")
+          and shape.spans(build, step.start, step.end, min_width)
+          and shape.y == top + 3.0
+      })
+    }
+
+    if build.is_flagged(id) {
+      expect elements(picture, "<path class='flag'").any(flag => {
+        flag.contains(" {top + 7.0}l") and flag.contains("<title>{step.name} on ")
+      })
+    }
+
+    if step.start < step.end {
+      color = color_at(painted, (x_of(build, step.start) + x_of(build, step.end)) / 2.0, top + 10.0)
+      expect color.is_strong_red() or (color.is_blue() and not is_on_chain)
+    }
+  }
+}
+
+test "a lane that's kept has the same bars as before" (sketches: Sketches, has_tiny_steps: Bool) {
+  build = lanes_build(sketches, has_tiny_steps)
+  (full, short) = (lanes_of(build), panel(short_chart(build, 2), "Steps by worker"))
+  before = lanes.lay_out(build)
+  var after = copy before
+  after.keep_busiest(2, build, activity.measure(build))
+  for id in after.lanes.flat_map(lane => lane.steps) {
+    expect bars_in_row(short, after.row_of[id]) == bars_in_row(full, before.row_of[id])
+  }
+}
+
+fn bars_in_row(picture: Str, row: Int) -> List<List<Drawn>> {
+  ["step", "merged", "chain-step"].map(class => {
+    in_row = drawn(picture, class).filter(bar => bar.y == top_of(picture, row) + 3.0)
+    in_row.map(bar => Drawn { ..bar, y: 0.0 })
+  })
 }
