@@ -6,8 +6,12 @@ import itertools, os, resource, subprocess, sys
 SMALL, LARGE = 10_000, 200_000
 MAX_SLOWDOWN = 3.5  # for each step
 
-# This replay also makes the unchanged one, which has up to a worker for each step.
-COMMANDS = [["chart"], ["replay", "--workers", "3", "--order", "longest", "--scale", "s*1=200"]]
+# The replay also makes the unchanged one, which has up to a worker for each step.
+COMMANDS = [
+    ["chart"],
+    ["chart", "--lanes", "3"],
+    ["replay", "--workers", "3", "--order", "longest", "--scale", "s*1=200"],
+]
 
 # Each gives the worker, start, end and needs of step n, in a log of `size` steps.
 SHAPES = {
@@ -39,6 +43,6 @@ def seconds_per_step(command, shape, size):
 
 for command, (name, shape) in itertools.product(COMMANDS, SHAPES.items()):
     small, large = (min(seconds_per_step(command, shape, size) for _ in range(2)) for size in (SMALL, LARGE))
-    print(f"{command[0]}, {name}: a step takes {large / small:.1f} times as long in the large log")
+    print(f"{' '.join(command)}, {name}: a step takes {large / small:.1f} times as long in the large log")
     if large > MAX_SLOWDOWN * small:
         sys.exit(1)

@@ -51,6 +51,15 @@ expect_count "class='merged' .*<title>" 50
 check_replay wide.csv 118,000,001 --workers 1
 check_replay wide.csv 296 --workers 1000000 --scale 's*=50' --order longest
 
+# The same steps, with a worker for each. They tie for the busiest, so the first ten keep lanes.
+awk -F, 'NR > 1 { $2 = "pod-" NR } 1' OFS=, wide.csv > pods.csv
+exits_with 0 chart pods.csv --lanes 10 -o chart.svg
+expect_count ">1 step, 0% busy<" 10
+expect_count ">199,991 other workers<" 1
+expect_count ">199,991 steps<" 1
+expect_count "class='merged' .*<title>199,989 steps in 39m 59.99s<" 1
+expect_count "class='chain-step'" 2
+
 # 50,000 tiny steps that are all on the chain, last first.
 awk 'BEGIN {
   print "step,worker,start,end,needs"
@@ -59,6 +68,8 @@ awk 'BEGIN {
 check deep.csv 2,399,992
 expect_count "class='chain-step'" 50000
 expect_count "<text .*<title>" 49980
+exits_with 0 chart deep.csv --lanes 1 -o chart.svg
+expect_count "class='chain-step'" 50000
 
 # The same chain, and a step that needs it all but is recorded as starting before most of it.
 { cat deep.csv; echo 'link,w8,1000,2400000,s49999'; } > skewed.csv
