@@ -272,6 +272,15 @@ pub fn Activity.busy_ms(self, build: Build, worker: Str) -> Int {
   Int(@by_worker[worker].total(build.start, build.finish))
 }
 
+// Busy time is just the milliseconds when the worker was running something.
+pub proof fn busy_time_is_exact(build: Build, worker: Text) {
+  claim if measure(build) returns load {
+    if load.busy_ms(build, worker) returns busy {
+      busy == range_list(build.start, build.finish).count(now => is_busy(build.steps, worker, now))
+    }
+  }
+}
+
 // Returns how much of a link's time in the queue its worker spent doing nothing. More workers
 // wouldn't have saved that part.
 pub fn Activity.idle_while_queued(self, build: Build, link: Link) -> Int {

@@ -1,4 +1,6 @@
 // Decides which steps are drawn as one bar.
+part proofs/bars
+
 import ./build { Build, StepId, Time }
 import ./canvas { Scale }
 import ./chain { Link }
@@ -83,6 +85,23 @@ pub fn arrange(
     }
   }
 
+  // No step sticks out before its bar.
+  claim every bar in result {
+    every id in bar.steps { bar.start <= build.steps[id].start }
+  }
+
+  // In the shared row, steps that may merge are only in different bars if those are a pixel apart.
+  claim every at, later in result {
+    every earlier in result[..at] {
+      if earlier.row == shared_row
+          and later.row == shared_row
+          and may_merge(build, links, scale, true, earlier.steps[0])
+          and may_merge(build, links, scale, true, later.steps[0]) {
+        not is_narrower(later.start - earlier.end, 1, scale)
+      }
+    }
+  }
+
   on_chain = Set.of(links.map(link => link.step))
   can_merge = List.filled_by(build.steps.size, id => {
     is_tiny = build.steps[id].end - build.steps[id].start < scale.ms_to_fill(tiny_pixels)
@@ -96,7 +115,12 @@ pub fn arrange(
     (row_of[id], is_set_aside, build.steps[id].start, build.steps[id].end)
   })
 
-  merge(build, order, row_of, can_merge, scale.ms_to_fill(1))
+  bars = merge(build, order, row_of, can_merge, scale.ms_to_fill(1))
+  spec keys = sort_keys(build, row_of, can_merge, shared_row)
+  prove are_sorted(order, keys)
+  proof bars_keep_order(bars, keys)
+  proof shared_bars_are_apart(build, bars, row_of, can_merge, shared_row, scale.ms_to_fill(1))
+  bars
 }
 
 spec fn are_apart(bars: [Bar], can_merge: [Bool], least_gap: Int) -> Bool {

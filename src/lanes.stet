@@ -43,10 +43,30 @@ pub fn lay_out(build: Build) -> Layout {
 pub fn Layout.keep_busiest(edit self, limit: LaneLimit, build: Build, load: Activity) {
   require @shared_lane is none
 
+  // There's at most one lane more than the limit, and it has the other workers in a single row.
+  claim if (old @lanes).size <= limit {
+    identical(self, old self)
+  } else {
+    @lanes.size == limit
+      and @shared_lane is some(lane)
+      and lane.worker_count == (old @lanes).size - limit
+      and lane.row == @lanes.sum(each => each.row_count)
+      and @row_count == lane.row + 1
+  }
+
+  // No worker loses its lane to one that was less busy.
+  claim every kept in @lanes {
+    every other in old @lanes {
+      @lanes.any(lane => lane.worker == other.worker)
+        or load.busy_ms(build, other.worker) <= load.busy_ms(build, kept.worker)
+    }
+  }
+
   if @lanes.size <= limit { return }
 
   busy_ms = @lanes.map(lane => load.busy_ms(build, lane.worker))
-  kept = pick_busiest(busy_ms, limit).map(at => @lanes[at])
+  busiest = pick_busiest(busy_ms, limit)
+  kept = busiest.map(at => @lanes[at])
   shared_row = kept.sum(lane => lane.row_count)
   shared_lane = SharedLane {
     row: shared_row,
@@ -55,17 +75,32 @@ pub fn Layout.keep_busiest(edit self, limit: LaneLimit, build: Build, load: Acti
   }
 
   var lanes = List<Lane>(), row_of = List.filled(@row_of.size, shared_lane.row), first_row = 0
-  for lane in kept {
+  for at, lane in kept {
+    invariant lanes.size == at and every done in 0..at { lanes[done].worker == kept[done].worker }
+
     for id in lane.steps { row_of[id] = first_row + @row_of[id] - lane.first_row }
     lanes.push(Lane { ..lane, first_row })
     first_row += lane.row_count
   }
 
+  prove every at, lane in lanes { lane.worker == @lanes[busiest[at]].worker }
+  prove every at in busiest { lanes.any(lane => lane.worker == @lanes[at].worker) }
+  prove every at, lane in lanes { load.busy_ms(build, lane.worker) == busy_ms[busiest[at]] }
+  prove every at, lane in @lanes { load.busy_ms(build, lane.worker) == busy_ms[at] }
   self = Layout { lanes, row_of, row_count: shared_row + 1, shared_lane }
 }
 
 // Returns the positions of the greatest times, in order. A tie goes to the earlier position.
 fn pick_busiest(busy_ms: [Int], count: Size) -> List<Int> {
+  claim result.size == min(busy_ms.size, count)
+  claim every at in result { 0 <= at < busy_ms.size }
+  claim every at in 1..result.size { result[at - 1] < result[at] }
+  claim every kept in result {
+    every other, ms in busy_ms {
+      result.has(other) or ms < busy_ms[kept] or (ms == busy_ms[kept] and kept < other)
+    }
+  }
+
   var ranking = List.filled_by(busy_ms.size, at => at)
   ranking.sort_by(at => (-busy_ms[at], at))
   ranking.first_items(count).sorted()

@@ -1,0 +1,91 @@
+// Lemmas for the claims that rest on the order in which steps are merged.
+part of bars
+
+// Each step's row, whether it's set aside, and its start.
+spec fn sort_keys(
+  build: Build,
+  row_of: [Size],
+  can_merge: [Bool],
+  shared_row: Size?,
+) -> [(Int, Bool, Int)] {
+  range_list(0, build.steps.size).map(id => {
+    row = row_of.get(id) else 0
+    (Int(row), row == shared_row and can_merge.get(id) != true, Int(build.steps[id].start))
+  })
+}
+
+spec fn is_no_later(keys: [(Int, Bool, Int)], a: Int, b: Int) -> Bool {
+  0 <= a < keys.size and 0 <= b < keys.size and keys[a] <= keys[b]
+}
+
+spec fn are_sorted(ids: [StepId], keys: [(Int, Bool, Int)]) -> Bool {
+  every later in 0..ids.size {
+    every earlier in 0..=later { is_no_later(keys, ids[earlier], ids[later]) }
+  }
+}
+
+// If the bars' steps are in order, then so is each bar, and so are their first steps.
+proof fn bars_keep_order(bars: [Bar], keys: [(Int, Bool, Int)]) {
+  require every bar in bars { bar.steps.size > 0 }
+  require are_sorted(bars.flat_map(bar => bar.steps), keys)
+  claim every bar in bars {
+    every id in bar.steps { is_no_later(keys, bar.steps[0], id) }
+  }
+
+  claim every later in 0..bars.size {
+    every earlier in 0..later {
+      is_no_later(keys, bars[earlier].steps[0], bars[later].steps[0])
+    }
+  }
+
+  if bars.last() is some(last) {
+    rest = bars[..bars.size - 1]
+    (before, ids) = (rest.flat_map(bar => bar.steps), bars.flat_map(bar => bar.steps))
+    prove ids == before + last.steps
+    prove every at, id in last.steps { ids[before.size + at] == id }
+    prove every at, id in before { ids[at] == id }
+    prove every id in before { is_no_later(keys, id, last.steps[0]) }
+    prove every bar in rest { before.has(bar.steps[0]) }
+    bars_keep_order(rest, keys)
+  }
+}
+
+// The shared row's bars that may merge are side by side in the list, and each is apart from the
+// next.
+proof fn shared_bars_are_apart(
+  build: Build,
+  bars: [Bar],
+  row_of: [Size],
+  can_merge: [Bool],
+  shared_row: Size?,
+  least_gap: Int,
+) {
+  require every bar in bars { is_in_place(build, row_of, bar) }
+  require are_apart(bars, can_merge, least_gap)
+
+  spec keys = sort_keys(build, row_of, can_merge, shared_row)
+
+  require every later in 0..bars.size {
+    every earlier in 0..later {
+      is_no_later(keys, bars[earlier].steps[0], bars[later].steps[0])
+    }
+  }
+
+  claim every later in 0..bars.size {
+    every earlier in 0..later {
+      if bars[earlier].row == shared_row
+          and bars[later].row == shared_row
+          and can_merge.get(bars[earlier].steps[0]) == true
+          and can_merge.get(bars[later].steps[0]) == true {
+        bars[later].start - bars[earlier].end >= least_gap
+      }
+    }
+  }
+
+  prove every later in 0..bars.size {
+    every earlier in 0..later {
+      is_no_later(keys, bars[earlier].steps[0], bars[earlier + 1].steps[0])
+        and is_no_later(keys, bars[earlier + 1].steps[0], bars[later].steps[0])
+    }
+  }
+}
