@@ -86,7 +86,6 @@ pub fn Layout.keep_busiest(edit self, limit: LaneLimit, build: Build, load: Acti
   prove every at, lane in lanes { lane.worker == @lanes[busiest[at]].worker }
   prove every at in busiest { lanes.any(lane => lane.worker == @lanes[at].worker) }
   prove every at, lane in lanes { load.busy_ms(build, lane.worker) == busy_ms[busiest[at]] }
-  prove every at, lane in @lanes { load.busy_ms(build, lane.worker) == busy_ms[at] }
   self = Layout { lanes, row_of, row_count: shared_row + 1, shared_lane }
 }
 

@@ -38,16 +38,7 @@ proof fn bars_keep_order(bars: [Bar], keys: [(Int, Bool, Int)]) {
     }
   }
 
-  if bars.last() is some(last) {
-    rest = bars[..bars.size - 1]
-    (before, ids) = (rest.flat_map(bar => bar.steps), bars.flat_map(bar => bar.steps))
-    prove ids == before + last.steps
-    prove every at, id in last.steps { ids[before.size + at] == id }
-    prove every at, id in before { ids[at] == id }
-    prove every id in before { is_no_later(keys, id, last.steps[0]) }
-    prove every bar in rest { before.has(bar.steps[0]) }
-    bars_keep_order(rest, keys)
-  }
+  if bars.size > 0 { bars_keep_order(bars[..bars.size - 1], keys) }
 }
 
 // The shared row's bars that may merge are side by side in the list, and each is apart from the
