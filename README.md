@@ -12,6 +12,7 @@ its details.
     tmp/buildwait sample > tmp/log.csv                # a made-up forty-minute build
     tmp/buildwait chart tmp/log.csv -o tmp/build.svg  # or to standard output, without -o
     tmp/buildwait chart tmp/log.csv --width 4000 -o tmp/wide.svg  # merges fewer steps
+    tmp/buildwait chart tmp/log.csv --lanes 4 -o tmp/short.svg    # for many workers
     tmp/buildwait chain tmp/log.csv                   # the chain as text, in exact milliseconds
     tmp/buildwait replay tmp/log.csv --workers 16     # what a change would save
 
@@ -50,6 +51,18 @@ running time that's left out is shown as "ran N ms more".
 **A log can't tell clock skew from a wrong prerequisite,** so this applies however large the error
 is. A wrong prerequisite can send the chain through steps that never held the build up. Each flag
 says how early its step was, so check any that's more than your clocks could be off by.
+
+## Many workers
+Every worker gets a lane, so with a worker for each step, the sample's chart would be 88,856 pixels
+tall. With `--lanes 10`, it's 1,088.
+
+`--lanes N`, from 1 to 1,000,000, keeps the lanes of the N workers that were running something for
+the most milliseconds. A tie goes to the one whose lane comes first. The others share one row below
+those, named as in "3,658 other workers". There, steps of any length make one bar if they overlap or
+are under a pixel apart. **A step on the chain, or a flagged one, still has its own bar.**
+
+The summary, the waterfall and the plots still count every worker. With N workers or fewer, the
+option changes nothing.
 
 ## Replaying a build
 The chain doesn't show what's worth fixing. In the sample, halving the longest step, "generate
@@ -115,9 +128,16 @@ accepted, and don't rule out a crash.
   prerequisite ends, or when the build begins if it has none.
 - Merging puts every step in exactly one bar. A step on the chain, or a flagged one, is alone in its
   bar, though one tiny bar can still be drawn over another.
-- A bar is in its steps' row, from its first step's start to its last one's end. Only steps under 4
-  pixels wide are merged. Two that may be merged, and come one after the other in a row, are merged
-  just if they're under a pixel apart. Choosing the rows, and putting each in order, are only tested.
+- A bar is in its steps' row, from their earliest start to their latest end, and hides no gap of a
+  pixel or more. Outside the shared lane, only steps under 4 pixels wide are merged. Two that may be
+  merged, and come one after the other in a row, are merged if they're under a pixel apart. Choosing
+  the rows, and putting each in order, are only tested.
+- In the shared lane, any two steps that overlap or are under a pixel apart are in the same bar,
+  unless one is on the chain or flagged.
+- With `--lanes N` and more than N workers, N lanes are kept, with one row below them for the rest.
+  No worker loses its lane to one that was running something for fewer milliseconds. With N workers
+  or fewer, the lanes are laid out just as without it. Ties, the kept lanes' order, and which steps
+  go in the shared lane are only tested.
 - A step is flagged if, and only if, it starts before one of its prerequisites ends. There are as
   many warnings for it as there are such prerequisites. Their words, and printing them, are only
   tested.
@@ -157,6 +177,8 @@ accepted, and don't rule out a crash.
 - That the zero of the log's clock makes no difference, and that skewed clocks add no more to a
   chain step's queueing than they differ by.
 - The lanes' order and rows.
+- That a chart with `--lanes N` draws at most N + 1 lanes, with the same figures in its summary,
+  waterfall and plots, and has the same bytes if there are N workers or fewer.
 - Which ready step and which free worker a replay chooses, and the order of its saved rows. Generated
   replays are compared with a plain version that looks at every millisecond.
 - Which replays are refused, the five lines that are printed, and that the order of the log's rows
@@ -165,4 +187,4 @@ accepted, and don't rule out a crash.
 - Size: logs of 200,000 steps, and chains of 50,000, take about a second, even if they're all ties.
   Each step on the chain is drawn by itself, so a chain that long makes an SVG that's too heavy for a
   browser. One of 3,000 opens in a few seconds. Replaying 200,000 steps takes about a second too, on
-  1 worker or 1,000,000.
+  1 worker or 1,000,000. Charting 200,000 workers with `--lanes 10` takes about half a second.
