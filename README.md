@@ -108,64 +108,76 @@ step can occasionally lengthen a build.
 | 3 | The output couldn't be written. |
 
 ## What's proved
-The proofs begin once the log's text has been split into rows, and end with the numbers that the
-chart, the table and a replay's output are made from. They hold for any log and options that are
-accepted, and don't rule out a crash.
-- The steps are the log's rows. None is lost or made up, no two share a name, and each has its row's
-  worker, times and prerequisites.
-- The chain's running and queued times add up to the build's length, from its first start to its
-  last end, with no gap or overlap. Each step counts just its queueing and running before the next
-  one's "ready at". If there's no bad data, that's its whole running time.
-- The chain ends with a step that ended last. Even in bad data, it follows the prerequisite that
-  ended last, back to a step that has none, and counts no time before a step's last prerequisite
-  ends as that step's queueing.
-- A tie for ending last, in the build or among prerequisites, is broken by the four rules above, in
-  good and bad data alike.
+These rules hold for any log and options that are accepted, though they don't rule out a crash.
+They're about the numbers that the program works out. **Reading and writing are only tested:** turning
+the log's text and the options into names, times and prerequisites, and printing or drawing the
+results. "Good data" means that no step is flagged.
+
+**The steps**
+- Each row of the log is one step, with the worker, times and prerequisites that were read from it.
+  None is lost or made up, and no two share a name.
+- A step is flagged if, and only if, it starts before one of its prerequisites ends. It gets as many
+  warnings as it has such prerequisites.
+- A flagged step is ready when it starts. Any other is ready just when its last prerequisite ends, or
+  when the build begins if it has none. No wait is negative.
+
+**The chain**
+- Its running and queued times add up to the build's length, from the first start to the last end,
+  with no gap or overlap.
+- It's traced from a step that ended last, each time to the prerequisite that ended last, back to a
+  step that has none. Ties are broken by the four rules under "The log". This holds in bad data too.
+- Each step counts just its queueing and running before the next one's "ready at". In good data,
+  that includes its whole running time.
+- Time before a step's last prerequisite ends is never counted as its queueing.
+- A step's idle time is just the part of its counted queueing when its worker was running nothing.
 - In good data, no other way of breaking the ties gives a chain with less queueing.
 - Adding steps that nothing needs, and that end before the build does, never changes which steps are
   on the chain, even if they're flagged.
-- No wait is negative. A flagged step is ready when it starts. Any other is ready just when its last
-  prerequisite ends, or when the build begins if it has none.
-- Merging puts every step in exactly one bar. A step on the chain, or a flagged one, is alone in its
-  bar, though one tiny bar can still be drawn over another.
-- A bar is in its steps' row, from their earliest start to their latest end, and hides no gap of a
-  pixel or more. Outside the shared lane, only steps under 4 pixels wide are merged. Two that may be
-  merged, and come one after the other in a row, are merged if they're under a pixel apart. Choosing
-  the rows, and putting each in order, are only tested.
-- In the shared lane, any two steps that overlap or are under a pixel apart are in the same bar,
-  unless one is on the chain or flagged.
-- With `--lanes N` and more than N workers, N lanes are kept, with one row below them for the rest.
-  No worker loses its lane to one that was running something for fewer milliseconds. With N workers
-  or fewer, the lanes are laid out just as without it. Ties, the kept lanes' order, and which steps
-  go in the shared lane are only tested.
-- A step is flagged if, and only if, it starts before one of its prerequisites ends. There are as
-  many warnings for it as there are such prerequisites. Their words, and printing them, are only
-  tested.
-- The steps that are picked for the waterfall are the chain's 20 longest, by the queueing and running
-  that it counts, and the rest are its other steps.
-- At each millisecond, each busy worker is counted once, and so is each waiting step, as either
-  queued or waiting for a prerequisite. A peak is the highest of those counts, and a total is their
-  sum. Dividing a total to get an average or a share is only tested.
-- A step's idle time is just the milliseconds of its counted queueing when its worker was running
-  nothing.
-- In a replay, every step runs once, for just its scaled time, after all its prerequisites end. No
-  worker runs two steps at once, and no step queues while any of the replay's workers is free.
+
+**The waterfall and the plots**
+- The waterfall gets the chain's 20 longest steps, by counted queueing plus running. The rest are
+  "the chain's other steps".
+- At each millisecond, each busy worker is counted once. So is each waiting step, as either queued or
+  waiting for a prerequisite.
+- A plot's peak is the highest of those counts. Its average comes from their exact sum, but the
+  division is only tested.
+
+**The lanes and their bars.** Which lane and row each step goes in, their order, and how much time a
+pixel stands for are only tested.
+- Every step is in exactly one bar. A bar is in its steps' row, runs from their earliest start to
+  their latest end, and hides no gap of a pixel or more.
+- A step on the chain, or a flagged one, is alone in its bar. That doesn't mean it can be seen: tiny
+  bars can overlap, and in the shared lane a step on the chain can cover a flagged one of any width.
+- In a worker's own lane, only steps under 4 pixels wide are merged. Such steps always merge if
+  they're next to each other in a row and under a pixel apart, unless one is on the chain or flagged.
+- In the shared lane, steps of any length merge if they overlap or are under a pixel apart, unless
+  one is on the chain or flagged.
+- With more than N workers, `--lanes N` keeps N lanes, and has one row below them for the rest. No
+  worker loses its lane to one that was busy for less time. Who wins a tie is only tested.
+- With N workers or fewer, `--lanes N` leaves the lanes just as they were.
+
+**A replay**
+- Every step runs once, for just its scaled time, after all its prerequisites end.
+- No worker runs two steps at once, and no step queues while a worker is free. Which ready step goes
+  first, and so what `--order` does, is only tested.
 - A step's scaled time comes from the last pattern that matches it, and is rounded down. Which names
   a pattern matches is only tested.
-- A replay has the workers that were asked for, or else the most steps that the log has running in
-  one millisecond, and at least 1.
-- Each step's work ahead is as defined above, and a replay is never shorter than its figure with no
-  queueing. That this figure is the greatest work ahead is only tested.
-- A log with a replay's times and prerequisites has no flagged step, and its chain adds up to the
-  replay's length. That the saved file is such a log, and is accepted, is only tested.
+- It has as many workers as were asked for. By default, that's the most steps that the log has
+  running in one millisecond, and at least 1.
+- Each step's work ahead is as defined under "Replaying a build".
+- It's never shorter than its figure "with no queueing". That this figure is the greatest work ahead
+  is only tested.
+- A log with its times and prerequisites has no flagged step, and a chain that adds up to the
+  replay's length. That `--out` saves such a log, and that it's accepted, is only tested.
 
 ## What's checked as it runs
 - Each step comes after its prerequisites in the reader's order, which the proofs rely on. If one
   didn't, the program would stop with exit code 101.
 
 ## What's only tested
-- Splitting the log into rows, and which logs are refused. Generated logs have awkward names, cycles,
-  and their rows and columns in any order, which has to make no difference.
+- Reading the log, including its timestamps and lists of prerequisites, and which logs are refused.
+  Generated logs have awkward names, cycles, and their rows and columns in any order, which has to
+  make no difference.
 - The messages and exit codes, including that standard error lists every case of bad data.
 - The table that `chain` prints, which is compared with a plain version.
 - The SVG. For generated builds, the bars, flags and figures of the waterfall and the lanes are read
