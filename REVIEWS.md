@@ -29,3 +29,48 @@ None of these breaks a stated rule, but each could hurt a user. The worst is fir
    NOTES.md names the hiding.
 6. **A leap second can get a good log refused.** A step from 2016-12-31T23:59:60.900Z to
    2017-01-01T00:00:00.100Z "ends before it starts". NOTES.md says how :60 is read.
+
+## 2027-01-07, a second review, at bd7106a
+**One bug found,** which loses data but needs an unusual command line. This review looked where the
+first didn't, also on the built program:
+- 300 charts in Chromium, from 1,000 to 100,000 pixels wide, with long, Japanese, Hebrew and emoji
+  names. No label left the picture, and the only overlaps were in the shared lane, as in 5 above.
+- 8,000 random replays with `--scale`, `--order` and `--workers`, whose names and patterns were full
+  of `*`, `?`, `\`, `[` and `=`. The figures, saved logs and refusals agreed with a separate model.
+  Replaying a saved replay always gave the same length.
+- Spreadsheet exports, mixed time zones, file names that aren't UTF-8, hard links, closed streams,
+  standard input opened in other ways, and piping the program into itself.
+- 1,000,000 cases of bad data, a cycle of 200,000 steps, 100,000 columns, 2 MB names and 5,000
+  patterns. Each took under 5 seconds.
+
+### Bug: `--out` can overwrite a log that's given by `< file`
+The input is a log with a title line above its header, which a script reads first:
+
+    { echo "build 812"; buildwait sample; } > log.csv
+    { read -r title; buildwait chart - -o log.csv; } < log.csv
+
+- **The right answer** is "--out would overwrite the log", exit code 2 and an untouched log, as for a
+  plain `< log.csv`. NOTES.md says that "`--out` can't be the log's file, whether that's named or given
+  by `< file`". Its one exception is a pipe, and there's none here.
+- **The program** replaced log.csv with the chart, printed nothing and exited with 0.
+
+`replay - -o log.csv` loses the log in the same way. So does `buildwait chart - -o log.csv <> log.csv`,
+on a log with no title line.
+
+### For the owner to decide
+None of these breaks a stated rule, but each could hurt a user. The worst is first.
+1. **A moment's overlap can make more workers look useless.** A replay's default workers are the most
+   steps that run in any one millisecond, as README.md says, and the saving is measured from there.
+   With the rows `a,w1,0,60001,` and `b,w1,60000,120000,`, `replay --workers 2` says "Saving: 0 ms",
+   with exit code 0. If "a" ends 1 ms sooner, it says 60,000 ms. On the sample, `--workers 14` saves
+   217,995 ms. With a worker for each step and clocks up to 50 ms off, the default became 14, and the
+   saving 0.
+2. **Long names can all get the same label.** `//services/payments/billing/internal/store:go_default_test`
+   and its like for "ledger" and "refunds" are each `//services/pa…o_default_test` in the waterfall.
+   The lanes of `ip-10-120-14-11.us-west-2.compute.internal` and its neighbors are each
+   `ip-10-120-14-…mpute.internal`. `--width` gives those labels no more room, so in a printed chart
+   they can't be told apart. The bars' tooltips have the whole names.
+3. **One step with placeholder times spoils the whole chart.** Put the sample's times in milliseconds
+   since 1970, and add `cached,worker-1,0,0,` for a step that never ran. The build then "took
+   499,722h", the chain is 100% queueing, and all the real steps are in the last pixel. Nothing is
+   flagged, and the exit code is 0. The waterfall's bars also cover the first digits of its figures.
