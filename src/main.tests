@@ -1,5 +1,5 @@
 // These tests run the real main on a simulated machine.
-import server/scenarios { CommandResult, read_file, run_command, start_command }
+import server/scenarios { CommandResult, read_file, run_command, start_command, write_file }
 import ./made_up { Sketches, build_of, log_of }
 import ./read_back { Drawn, drawn, labels, panel }
 
@@ -775,5 +775,54 @@ test "replay says why it can't save, and never overwrites the log" with scenario
     expect read_file("good.csv") == good_log
     lost = run_command("replay good.csv -o nowhere/new.csv")
     expect lost.exit_code == 3 and lost.stdout == "" and lost.stderr.contains("can't write")
+  })
+}
+
+const short_log = """
+  step,worker,start,end,needs
+  configure,w1,0,4000,
+  compile,w1,4100,34000,configure
+  link,w2,34250,43250,compile
+
+  """
+
+const would_overwrite = CommandResult {
+  exit_code: 2,
+  stderr: "buildwait: --out would overwrite the log\n",
+}
+
+test "--out doesn't overwrite a log that's piped in, with or without its title line"
+    with scenarios {
+  (command, title) = (each("chart", "replay"), each("build 812\n", ""))
+  with_tool(() => {
+    write_file("log.csv", title + short_log)
+    expect run_command("{command} - -o log.csv", input: short_log) == would_overwrite
+    expect read_file("log.csv") == title + short_log
+  })
+}
+
+test "--out replaces another build's log" with scenarios {
+  stdout = """
+    Recorded: 43,250 ms
+    Replayed unchanged on 1 worker: 42,900 ms
+    Replayed as asked on 1 worker: 42,900 ms
+    Saving: 0 ms
+    As asked, with no queueing: 42,900 ms
+
+    """
+  saved = """
+    step,worker,start,end,needs
+    configure,w1,0,4000,
+    compile,w1,4000,33900,configure
+    link,w1,33900,42900,compile
+
+    """
+  with_tool(() => {
+    write_file(
+      "old.csv",
+      "step,worker,start,end,needs\nconfigure,w1,0,5000,\nlink,w1,5000,9000,configure\n",
+    )
+    expect run_command("replay - -o old.csv", input: short_log) == CommandResult { stdout }
+    expect read_file("old.csv") == saved
   })
 }

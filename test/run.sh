@@ -55,3 +55,20 @@ for log in log.csv soft.csv hard.csv /dev/stdin -; do
     expect_text "$out" '2 steps on 2 workers took 90ms.'
   done
 done
+
+# Checks that the shell line $1 is refused, and leaves titled.csv and log.csv as they were.
+expect_log_is_kept() {
+  expect_exit 2 sh -c "$1"
+  [ "$(cat out err)" = 'buildwait: --out would overwrite the log' ]
+  cmp good.csv log.csv
+  { echo 'build 812'; cat good.csv; } | cmp - titled.csv
+}
+
+# In these, the program can't tell which file its log came from.
+{ echo 'build 812'; cat good.csv; } > titled.csv
+for command in chart replay; do
+  export command
+  expect_log_is_kept '{ read -r title; "$PROGRAM" $command - -o titled.csv; } < titled.csv'
+  expect_log_is_kept '"$PROGRAM" $command - -o log.csv <> log.csv'
+  expect_log_is_kept 'cat log.csv | "$PROGRAM" $command - -o log.csv'
+done
