@@ -1,5 +1,7 @@
 // These tests run the real main on a simulated machine.
-import server/scenarios { CommandResult, read_file, run_command, start_command, write_file }
+import server/scenarios {
+  CommandResult, read_file, read_file_bytes, run_command, start_command, write_file,
+}
 import ./made_up { Sketches, build_of, log_of }
 import ./read_back { Drawn, drawn, labels, panel }
 
@@ -824,5 +826,43 @@ test "--out replaces another build's log" with scenarios {
     )
     expect run_command("replay - -o old.csv", input: short_log) == CommandResult { stdout }
     expect read_file("old.csv") == saved
+  })
+}
+
+// What the file at --out has after its first bytes.
+type Ending = log | log_with_a_wrong_byte(u16) | end_of_log(u16) | log_and_more(u8)
+
+fn bytes_of(ending: Ending, log: Str) -> List<u8> {
+  var bytes = copy log.bytes
+  match ending {
+    :log => {}
+    :log_with_a_wrong_byte(at) => bytes[Int(at) % log.size] ^= 1
+    :end_of_log(at) => bytes.remove_range(0, Int(at) % log.size + 1)
+    :log_and_more(byte) => bytes.push(byte)
+  }
+
+  bytes
+}
+
+test "--out is refused just when its file ends with the log from standard input" (
+  sketches: Sketches,
+  beginning: List<u8>,
+  ending: Ending,
+  is_from_spreadsheet: Bool,
+  is_replay: Bool,
+) with scenarios {
+  plain = log_of(build_of(sketches, allow_bad_data: true))
+  input = if is_from_spreadsheet { "\u{feff}" + plain.replace("\n", "\r\n") } else { plain }
+  existing = beginning + bytes_of(ending, input)
+  command = if is_replay { "replay" } else { "chart" }
+  with_tool(() => {
+    write_file("old", existing)
+    outcome = run_command("{command} - -o old", input)
+    if existing.ends_with(input) {
+      expect outcome == would_overwrite and read_file_bytes("old") == existing
+    } else {
+      expect outcome == run_command("{command} - -o new", input)
+      expect read_file("new") is some(saved) and read_file("old") == saved
+    }
   })
 }

@@ -72,3 +72,14 @@ for command in chart replay; do
   expect_log_is_kept '"$PROGRAM" $command - -o log.csv <> log.csv'
   expect_log_is_kept 'cat log.csv | "$PROGRAM" $command - -o log.csv'
 done
+
+# A pipe hides its file just as well if it has a name.
+expect_log_is_kept 'cat log.csv | "$PROGRAM" chart /dev/stdin -o log.csv'
+expect_log_is_kept 'tail -n +2 titled.csv | "$PROGRAM" replay /dev/fd/3 -o titled.csv 3<&0'
+
+# Only a regular file is read to see how it ends, since reading a pipe would wait for ever.
+mkfifo pipe
+timeout 20 cat pipe > piped.svg &
+expect_exit 0 timeout 20 "$PROGRAM" chart - -o pipe < log.csv
+wait
+expect_text piped.svg '2 steps on 2 workers took 90ms.'
