@@ -19,6 +19,7 @@
 13. With `--lanes N`, the chart has at most N + 1 lanes.
 14. `--lanes` changes no figure in the summary, the waterfall or the plots.
 15. With N workers or fewer, `--lanes N` changes nothing in the chart.
+16. `--out` never overwrites a file that ends with the log just read from standard input.
 
 ## Other rules
 - A log is refused if it has no steps, a blank or repeated step name, a blank worker, a semicolon in a step's name, a step that ends before it starts, a prerequisite that isn't in the log, or a cycle of prerequisites.
@@ -42,7 +43,8 @@
 - Workers are sorted by name, and by the value of a number at the name's end.
 - Each plot has its own scale, and shows the average over each pixel. A count of 1 or more is at least 2 pixels high.
 - The chart names the first 5 cases of bad data, and marks every flagged step in its lane.
-- `--out` can't be the log's file, whether that's named or given by `< file`. A pipe hides where its log came from, so that isn't checked.
+- A log from a pipe that has a name, such as `<(cat log.csv)` or a piped /dev/stdin, is protected from `--out` as `-` is. If the log's name leads to a regular file, only that file is protected, and a copy of it can be replaced.
+- If `--out` has to be compared with the log and can't be read, it's left alone, and the exit code is 3.
 - A step that took no time runs in no millisecond, so it adds nothing to a replay's default workers. In the replay, it still waits for a free worker.
 - Only `--workers` is limited to 1,000,000, and not its default. A count of workers is printed with commas, as in "1,000 workers".
 - A `--scale` percent is just digits, with no sign or spaces. A pattern isn't trimmed, and may begin with a dash. It counts as matching a step even if a later pattern overrides it. If several match nothing, the first is named.

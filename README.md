@@ -52,6 +52,10 @@ running time that's left out is shown as "ran N ms more".
 is. A wrong prerequisite can send the chain through steps that never held the build up. Each flag
 says how early its step was, so check any that's more than your clocks could be off by.
 
+`--out` is refused if it's the log's file. If the log is `-` or a pipe, so is any regular file that
+ends with exactly the bytes that were read. **A log that's altered on its way in isn't protected,**
+so `grep -v lint log.csv | buildwait chart - -o log.csv` replaces log.csv.
+
 ## Many workers
 Every worker gets a lane, so with a worker for each step, the sample's chart would be 88,856 pixels
 tall. With `--lanes 10`, it's 1,088.
@@ -195,7 +199,7 @@ pixel stands for are only tested.
   replays are compared with a plain version that looks at every millisecond.
 - Which replays are refused, the five lines that are printed, and that the order of the log's rows
   makes no difference to a replay.
-- That `--out` doesn't overwrite the log.
+- That `--out` doesn't overwrite the log, or a file that ends with one from standard input.
 - Size: logs of 200,000 steps, and chains of 50,000, take about a second, even if they're all ties.
   Each step on the chain is drawn by itself, so a chain that long makes an SVG that's too heavy for a
   browser. One of 3,000 opens in a few seconds. Replaying 200,000 steps takes about a second too, on

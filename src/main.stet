@@ -62,7 +62,10 @@ data Failure { exit_code: u8, message: Text }
 fn read_build(log: cli.FileOrDash, out: Path? = none) -> Build {
   (contents, source) = read_log(log) catch e { fail refused("{e}") }
   build = build_log.parse(contents) catch e { fail refused(e.message) }
-  if source is some(file) and out is some(path) { refuse_to_overwrite(file, path) }
+  path = out else return build
+  is_streamed = log.path() is none or source?.kind != :file
+  is_at_risk = holds_log(path, source, contents, is_streamed) catch e { fail output_lost(e) }
+  if is_at_risk { fail refused("--out would overwrite the log") }
   build
 }
 
@@ -73,11 +76,14 @@ fn read_log(log: cli.FileOrDash) -> (List<u8>, io.Stat?) {
   (redirected.read_all(), redirected.stat())
 }
 
-fn refuse_to_overwrite(log: io.Stat, out: Path) {
-  existing = io.stat(out) catch e { fail output_lost(e) }
-  if existing is some(file) and file.is_same_file(log) {
-    fail refused("--out would overwrite the log")
-  }
+// Standard input or a pipe can hide which file the log came from, and a script may have read that
+// file's first lines. So if the log was streamed, any file that ends with it counts.
+fn holds_log(out: Path, source: io.Stat?, contents: [u8], is_streamed: Bool) -> Bool {
+  existing = io.stat(out) else return false
+  if source is some(log) and existing.is_same_file(log) { return true }
+  if not is_streamed or existing.kind != :file or existing.size < contents.size { return false }
+  io.open(out).read_exact(existing.size - contents.size, contents.size) is some(ending)
+    and ending == contents
 }
 
 fn refused(message: Str) -> Failure { Failure { exit_code: exit_refused, message } }

@@ -50,6 +50,9 @@ check wide.csv 2,400,001
 expect_count "class='merged' .*<title>" 50
 check_replay wide.csv 118,000,001 --workers 1
 check_replay wide.csv 296 --workers 1000000 --scale 's*=50' --order longest
+{ echo 'build 812'; cat wide.csv; } > titled.csv
+tail -n +2 titled.csv | exits_with 2 chart - -o titled.csv
+tail -n +2 titled.csv | cmp - wide.csv
 
 # The same steps, with a worker for each. They tie for the busiest, so the first ten keep lanes.
 awk -F, 'NR > 1 { $2 = "pod-" NR } 1' OFS=, wide.csv > pods.csv

@@ -35,7 +35,7 @@ expect_text err "can't write the output"
 expect_exit 0 "$PROGRAM" --help
 expect_text out usage
 
-# However the log and --out are reached, the output is saved just when they're different files.
+# However the log and --out are reached, the output isn't saved if they're the same file.
 cp good.csv log.csv
 ln -s log.csv soft.csv
 ln log.csv hard.csv
@@ -48,12 +48,22 @@ for log in log.csv soft.csv hard.csv /dev/stdin -; do
     cmp good.csv log.csv
   done
 
-  cp good.csv copy.csv
+  cp skewed.csv other.csv
   rm -f new.svg
-  for out in copy.csv new.svg; do
+  for out in other.csv new.svg; do
     expect_exit 0 "$PROGRAM" chart "$log" -o "$out" < log.csv
     expect_text "$out" '2 steps on 2 workers took 90ms.'
   done
+
+  # A copy of the log can be replaced if the log's own file was named.
+  cp good.csv copy.csv
+  if [ "$log" = - ]; then
+    expect_exit 2 "$PROGRAM" chart - -o copy.csv < log.csv
+    cmp good.csv copy.csv
+  else
+    expect_exit 0 "$PROGRAM" chart "$log" -o copy.csv < log.csv
+    expect_text copy.csv '2 steps on 2 workers took 90ms.'
+  fi
 done
 
 # Checks that the shell line $1 is refused, and leaves titled.csv and log.csv as they were.
