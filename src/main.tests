@@ -866,3 +866,20 @@ test "--out is refused just when its file ends with the log from standard input"
     }
   })
 }
+
+test "throwaway workers don't flatten the plot of busy workers" with scenarios {
+  input = """
+    step,worker,start,end,needs
+    configure,main,0,10000,
+    test a,pod-1,10000,40000,configure
+    test b,pod-2,10000,40000,configure
+    test c,pod-3,40000,88000,configure
+    test d,pod-4,40000,60000,configure
+    report,main,88000,98000,test a;test b;test c;test d
+    """
+  with_tool(() => {
+    picture = saved_chart(input, "")
+    expect labels(panel(picture, "Busy workers"))[..4] == ["busy workers", "0", "3", "peak 2"]
+    expect labels(picture).has("6 steps on 5 workers took 1m 38s.")
+  })
+}
