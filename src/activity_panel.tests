@@ -52,6 +52,16 @@ fn census(build: Build) -> [List<Int>; 3] {
   [busy, queued, blocked]
 }
 
+// Counts the workers that have started a step and have yet to end one, for each millisecond.
+fn workers_in_use(build: Build) -> List<Int> {
+  List.filled_by(build.finish - build.start, elapsed => {
+    now = build.start + elapsed
+    started = Set.of(build.steps.filter(step => step.start <= now).map(step => step.worker))
+    unfinished = Set.of(build.steps.filter(step => now < step.end).map(step => step.worker))
+    started.intersection(unfinished).size
+  })
+}
+
 // Returns the y of a plot's outline at each of `middles`. The outline is
 // written as M left baseline, then H x V y for each change, and Z.
 fn outline_in(plot: Str, class: Str, baseline: F64, middles: [F64]) -> List<F64> {
@@ -91,7 +101,7 @@ fn expect_plots_match_census(original: Build, slowdown: Int, lane_limit: lanes.L
       continue
     }
 
-    scale = if class == "busy" { Set.of(build.steps.map(step => step.worker)).size } else { peak }
+    scale = if class == "busy" { workers_in_use(original).max() else 0 } else { peak }
     mean = (F64(counts.sum()) / F64(counts.size)).to_fixed(1)
     expect labels(plot).starts_with(heading + ["{scale}", "peak {peak}", "average {mean}"])
 
@@ -139,4 +149,12 @@ test "thousands are written with commas" {
 
 test "the plots still count each worker that's in the shared lane" (sketches: Sketches) {
   expect_plots_match_census(build_of(sketches, allow_bad_data: true), slowdown: 1, lane_limit: 1)
+}
+
+test "with a worker for each step, the busy workers' peak fills the plot" (sketches: Sketches) {
+  steps = build_of(sketches, allow_bad_data: true).steps
+  build = Build(steps.map(step => Step { ..step, worker: "pod for {step.name}" }))
+  expect_plots_match_census(build, slowdown: 1)
+  texts = labels(panel(chart.svg(build, 1400), "Busy workers"))
+  expect texts[2] == "none" or texts[3] == "peak {texts[2]}"
 }
