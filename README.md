@@ -68,6 +68,13 @@ are under a pixel apart. **A step on the chain, or a flagged one, still has its 
 The summary, the waterfall and the plots still count every worker. With N workers or fewer, the
 option changes nothing.
 
+A worker is **in use** from its first start until just before its last end. The scale of the "busy
+workers" plot is the most workers in use in any one millisecond.
+
+`chain` calls queueing "(idle)" whenever the step's own worker was running nothing. **On throwaway
+workers that's all of it, and doesn't mean that any were spare.** The step may have been waiting for
+its worker to be made.
+
 ## Replaying a build
 The chain doesn't show what's worth fixing. In the sample, halving the longest step, "generate
 schema", would save only 16 seconds, and halving "link app" 153. `replay` finds that out by
@@ -185,8 +192,8 @@ pixel stands for are only tested.
 - The messages and exit codes, including that standard error lists every case of bad data.
 - The table that `chain` prints, which is compared with a plain version.
 - The SVG. For generated builds, the bars, flags and figures of the waterfall and the lanes are read
-  back and compared with the chain and the log. The plots' shapes, peaks and averages are compared
-  with a census of each millisecond. The legend is compared with the bars' fills.
+  back and compared with the chain and the log. The plots' shapes, scales, peaks and averages are
+  compared with a census of each millisecond. The legend is compared with the bars' fills.
 - That the chart names each step on the chain just once, in the waterfall or under "The chain's other
   steps". That section's order, tooltips and spacing are read back too.
 - Which color ends up on top in the lanes, by a model of painting and not in a browser.

@@ -222,6 +222,18 @@ pub fn most_running(build: Build) -> Int {
   Level.of(build.steps.map(step => Span { start: step.start, end: step.end })).peak()
 }
 
+// Returns the most workers that are in use in any one millisecond. A worker is in use from its
+// first start until just before its last end.
+pub fn most_in_use(build: Build) -> Int {
+  var in_use = Map<Text, Span>()
+  for step in build.steps {
+    edit span = in_use.get_or_insert(step.worker, Span { start: step.start, end: step.end })
+    span = Span { start: min(span.start, step.start), end: max(span.end, step.end) }
+  }
+
+  Level.of(in_use.values()).peak()
+}
+
 fn running_by_worker(steps: [Step]) -> Map<Text, List<Span>> {
   claim every step in steps { result.has(step.worker) }
   claim every worker, _ in result {
@@ -281,8 +293,8 @@ pub proof fn busy_time_is_exact(build: Build, worker: Text) {
   }
 }
 
-// Returns how much of a link's time in the queue its worker spent doing nothing. More workers
-// wouldn't have saved that part.
+// Returns how much of a link's time in the queue its worker spent doing nothing. A throwaway
+// worker may not have existed yet, so this doesn't show that any was spare.
 pub fn Activity.idle_while_queued(self, build: Build, link: Link) -> Int {
   link.queued() - Int(@by_worker[build.steps[link.step].worker].total(link.ready, link.start))
 }

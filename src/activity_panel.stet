@@ -22,7 +22,7 @@ pub fn draw(edit picture: Canvas, build: Build, load: Activity) {
     class: "busy",
     name: "busy workers",
     level: load.busy_workers,
-    scale: load.by_worker.size,
+    scale: activity.most_in_use(build),
     direction: :up,
   })
 
