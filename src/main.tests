@@ -883,3 +883,22 @@ test "throwaway workers don't flatten the plot of busy workers" with scenarios {
     expect labels(picture).has("6 steps on 5 workers took 1m 38s.")
   })
 }
+
+test "long names that differ in the middle are shown whole" with scenarios {
+  steps = ["billing", "ledger", "refunds"].map(
+    part => "//services/payments/{part}/internal/store:go_default_test"
+  )
+  workers = [11, 12, 13].map(host => "ip-10-120-14-{host}.us-west-2.compute.internal")
+  input = """
+    step,worker,start,end,needs
+    {steps[0]},{workers[0]},0,30000,
+    {steps[1]},{workers[1]},30000,60000,{steps[0]}
+    {steps[2]},{workers[2]},60000,98000,{steps[1]}
+    """
+  with_tool(() => {
+    picture = saved_chart(input, "")
+    expect picture.starts_with(`<svg xmlns="http://www.w3.org/2000/svg" width="1400"`)
+    expect steps.all(name => labels(panel(picture, "The chain")).has(name))
+    expect workers.all(name => lane_labels(picture).has(name))
+  })
+}
