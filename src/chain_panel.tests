@@ -3,7 +3,7 @@ import ./build { Step }
 import ./canvas { Width }
 import ./chart
 import ./made_up { Brief, Few, Sketch, build_of }
-import ./read_back { drawn, labels, named, panel }
+import ./read_back { drawn, labels, named, panel, stands_for }
 
 const heading = "The chain&#39;s other steps"
 
@@ -30,13 +30,6 @@ fn build_in_line(pieces: [Piece], skewed_at: Brief? = none) -> Build {
   Build(steps)
 }
 
-// A name has to be shown whole, unless it's too long for the waterfall.
-fn stands_for(shown: Str, name: Str) -> Bool {
-  if unicode.display_width(name) <= 28 { return shown == name }
-  (head, some(tail)) = shown.cut_text("…") else return false
-  name.starts_with(head) and name.ends_with(tail) and unicode.display_width(shown) >= 27
-}
-
 test "each step on the chain is named once, in order, and with its tooltip" (
   pieces: [Piece; 19],
   more: List<Piece>,
@@ -44,7 +37,7 @@ test "each step on the chain is named once, in order, and with its tooltip" (
 ) {
   build = build_in_line(pieces[..] + more, skewed_at)
   links = chain.find(build)
-  picture = chart.svg(build, 1000)
+  picture = chart.svg(build, 1000)  // The names may have a third of this.
   waterfall = panel(picture, "The chain that set")
   row_names = labels(waterfall).filter(text => text.has(':'))
   bars = drawn(waterfall, "chain")
@@ -56,12 +49,12 @@ test "each step on the chain is named once, in order, and with its tooltip" (
   for at, link in links {
     name = build.steps[link.step].name
     tip = wording.link_details(build, link).join("\n").replace("\"", "&quot;")
-    if row_names.get(rows_seen) is some(shown) and stands_for(shown, name) {
+    if row_names.get(rows_seen) is some(shown) and stands_for(shown, name, room: 333) {
       expect bars[rows_seen].tip == tip
       rows_seen += 1
     } else {
       other = others[at - rows_seen]
-      expect stands_for(other.text, name) and other.tip == tip
+      expect stands_for(other.text, name, room: 333) and other.tip == tip
     }
   }
 }

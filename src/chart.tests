@@ -1,8 +1,9 @@
+import unicode
 import ./build { Step, Time }
 import ./build_log
 import ./made_up { Brief, Few, Sketch, Sketches, build_from, build_of }
 import ./paint { color_of, style_of }
-import ./read_back { drawn, is_near, labels, panel, x_of }
+import ./read_back { attribute, drawn, is_near, labels, panel, stands_for, x_of }
 import ./report
 import ./sample
 
@@ -394,4 +395,95 @@ fn above_lanes(picture: Str) -> Str {
 
 fn below_lanes(picture: Str) -> Str {
   picture.cut_text("Busy workers against").1 else panic("there are no plots")
+}
+
+// What's added to a name: one of `letters`, so many times.
+data Suffix { letter: Few, repeats: Repeats }
+type Repeats = Int where 0 <= it <= 100
+
+const letters: List<Text> = ["x", "日", "😀", "\u{1}"]
+
+fn Suffix.text(self) -> Text { letters[@letter].repeat(@repeats) }
+
+fn as_shown(name: Str) -> Text { name.replace("\u{1}", "\u{fffd}") }
+
+// Checks the names left of a panel's plot against the first of `names`.
+fn expect_row_names(markup: Str, names: [Text], room: Int) {
+  shown =
+    labels(markup.lines().filter(line => line.contains("'name end' x='{room - 8}'")).join("\n"))
+  expect shown.size >= names.size
+  for at, name in names { expect stands_for(shown[at], as_shown(name), room) }
+}
+
+fn expect_room_fits_the_names(build: Build, width: Width, lane_limit: LaneLimit?) {
+  links = chain.find(build)
+  on_chain = links.map(link => build.steps[link.step].name)
+  longest = (on_chain + build.steps.map(step => step.worker))
+      .map(name => unicode.display_width(as_shown(name)))
+      .max()
+    else panic("there are steps")
+  room = (32 + (longest * 67).ceil_div(10)).clamp(220, width / 3)
+
+  picture = svg(build, width, lane_limit)
+  if links.size <= 20 {
+    expect_row_names(panel(picture, "The chain"), on_chain, room)
+  }
+
+  workers = lanes.lay_out(build).lanes.map(lane => lane.worker)
+  if lane_limit is none {
+    expect_row_names(panel(picture, "Steps by worker"), workers, room)
+  }
+
+  // Every panel's time runs from there to the same right edge as ever.
+  for heading in ["The chain", "Steps by worker", "Busy workers"] {
+    expect attribute(panel(picture, heading).split_text("<line class='grid'").list()[1], "x1")
+      == F64(room)
+  }
+
+  for plot in panel(picture, "Busy workers").split_text("<rect class='band'").list()[1..] {
+    expect (attribute(plot, "x"), attribute(plot, "width")) == (F64(room), F64(width - 200 - room))
+    expect attribute(plot.split_text("<text").list()[1], "x") == F64(room - 8)
+    outline = plot.cut_text(" d='").1 else continue
+    expect outline.starts_with("M{room} ") and outline.contains("H{width - 200}V")
+  }
+
+  ms_per_pixel = F64(max(build.length(), 1)) / F64(width - 200 - room)
+  for link in links {
+    step = build.steps[link.step]
+    expect drawn(picture, "chain-step").any(bar => {
+      bar.tip.starts_with("{as_shown(step.name)} on ")
+        and is_near(bar.x, F64(room) + F64(step.start - build.start) / ms_per_pixel)
+    })
+  }
+}
+
+test "the room left of the plots fits the chain's and the workers' names, up to a third" (
+  sketches: Sketches,
+  step_suffixes: [Suffix; 3],
+  worker_suffixes: [Suffix; 2],
+  extra_width: u8,
+  has_shared_lane: Bool,
+) {
+  var steps = copy build_of(sketches, allow_bad_data: true).steps
+  for id, sketch in sketches {
+    steps[id] = Step {
+      ..steps[id],
+      name: "s{id}{step_suffixes[id % 3].text()}",
+      worker: "w{sketch.worker}{worker_suffixes[sketch.worker % 2].text()}",
+    }
+  }
+
+  lane_limit: LaneLimit? = if has_shared_lane { 1 } else { none }
+  expect_room_fits_the_names(Build(steps), 1000 + 9 * Int(extra_width), lane_limit)
+}
+
+test "so it does for a name that just fits or just doesn't, in the narrowest or widest chart" {
+  name = "x".repeat(each(28, 29, 44, 45, 4970, 4971))
+  rows = each(
+    ["{name},w,0,9,", "b,w,0,1,"],  // on the chain
+    ["a,w,0,9,", "{name},w,0,1,"],  // off it
+    ["a,w,0,9,", "b,{name},0,1,"],  // a worker that may have no lane
+  )
+  lane_limit: LaneLimit? = if each(true, false) { 1 } else { none }
+  expect_room_fits_the_names(build_from(rows.map(row => row[..])), each(1000, 100_000), lane_limit)
 }

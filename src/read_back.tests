@@ -1,4 +1,5 @@
 // Reads shapes and labels back from a chart's SVG.
+import unicode
 import ./build { Build }
 
 // A rectangle that has a tooltip, as it's read back from the SVG.
@@ -40,6 +41,17 @@ pub fn Drawn.spans(self, build: Build, from: Int, to: Int, min_width: F64 = 0.0)
 // Returns the text of each label, in order.
 pub fn labels(markup: Str) -> List<Text> {
   markup.split_text("<text ").list()[1..].map(element => text_of(element))
+}
+
+// A name has to be shown whole if it fits in `room` pixels left of the plots, and otherwise has to
+// fill them. A character takes 6.7 pixels, and the margins take 32.
+pub fn stands_for(shown: Str, name: Str, room: Int) -> Bool {
+  columns = (room - 32) * 10 / 67
+  if unicode.display_width(name) <= columns { return shown == name }
+  (head, some(tail)) = shown.cut_text("…") else return false
+  name.starts_with(head)
+    and name.ends_with(tail)
+    and columns - 1 <= unicode.display_width(shown) <= columns
 }
 
 // A label that has a tooltip, and a width that doesn't depend on the font.
