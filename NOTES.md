@@ -40,6 +40,7 @@
 - "The chain's other steps" is in the chain's order, several to a line, and is never cut short. Each name is on a patch of its own, is shortened as in the waterfall, and has the tooltip that its waterfall bar would have had.
 - No names in that section overlap or leave the picture. Each is stretched or squeezed to the width that it would have in a terminal, whatever the reader's fonts.
 - A worker may run steps side by side. That isn't bad data: its own lane gets more rows, and it counts as one busy worker.
+- The room left of the plots includes the margins, and is from 220 pixels to a third of the width, rounded down. A name's length is its width in a terminal, with each control character shown as one character.
 - Workers are sorted by name, and by the value of a number at the name's end.
 - Each plot has its own scale, and shows the average over each pixel. A count of 1 or more is at least 2 pixels high.
 - The chart names the first 5 cases of bad data, and marks every flagged step in its lane.

@@ -16,6 +16,10 @@ its details.
     tmp/buildwait chain tmp/log.csv                   # the chain as text, in exact milliseconds
     tmp/buildwait replay tmp/log.csv --workers 16     # what a change would save
 
+The room left of the plots grows to fit the longest name of any worker or step on the chain, up to a
+third of the chart's width. A name that still doesn't fit loses its middle, there and under "The
+chain's other steps". **Shortened names can look alike.** A larger `--width` gives them more room.
+
 ## The log
 It's CSV with these columns, and a row for each step in any order. Give `-` for standard input.
 
@@ -196,6 +200,7 @@ pixel stands for are only tested.
   compared with a census of each millisecond. The legend is compared with the bars' fills.
 - That the chart names each step on the chain just once, in the waterfall or under "The chain's other
   steps". That section's order, tooltips and spacing are read back too.
+- The room left of the plots, and which names are shortened to fit it.
 - Which color ends up on top in the lanes, by a model of painting and not in a browser.
 - That the zero of the log's clock makes no difference, and that skewed clocks add no more to a
   chain step's queueing than they differ by.

@@ -54,11 +54,11 @@ fn draw_plot(edit picture: Canvas, build: Build, plot: Plot) {
     :down => (strip.top, bottom)
   }
 
-  picture.box("band", canvas.plot_left, picture.plot_width(), strip)
+  picture.box("band", picture.plot_left, picture.plot_width(), strip)
   picture.grid(strip)
-  picture.label("end", canvas.plot_left - 8, strip.middle(), plot.name)
+  picture.label("end", picture.names_right(), strip.middle(), plot.name)
   if plot.direction is :up {
-    picture.label("note end", canvas.plot_left - 8, baseline, "0")
+    picture.label("note end", picture.names_right(), baseline, "0")
   }
 
   peak = plot.level.peak()
@@ -69,7 +69,7 @@ fn draw_plot(edit picture: Canvas, build: Build, plot: Plot) {
   mean = average(plot.level, build.start, build.finish).to_fixed(1).with_commas()
   picture.label(
     "note end",
-    canvas.plot_left - 8,
+    picture.names_right(),
     far_edge + 5 * (baseline - far_edge).sign(),
     plot.scale.with_commas(),
   )
@@ -93,7 +93,7 @@ fn average(level: Level, from: Int, to: Int) -> F64 {
 // Traces the level's average over each pixel, or over each millisecond if those are wider.
 fn outline(picture: Canvas, build: Build, plot: Plot, baseline: Int) -> Text {
   columns = min(picture.plot_width(), build.length())
-  var path = "M{canvas.plot_left} {baseline}", from = build.start, last_y = "{baseline}"
+  var path = "M{picture.plot_left} {baseline}", from = build.start, last_y = "{baseline}"
   for column in 1..=columns {
     to = build.start + Int(i128(build.length()) * column / columns)
     count = average(plot.level, from, to)

@@ -5,11 +5,14 @@ import unicode
 import ./build { Build }
 import ./wording
 
+const max_width = 100_000
+
 // The least width leaves room for the headings and the legend.
-pub type Width = Int where 1000 <= it <= 100_000
+pub type Width = Int where 1000 <= it <= max_width
 
 pub const margin = 24
-pub const plot_left = 220
+const least_plot_left = 220
+const name_gap = 8  // between a row's name and its plot
 const right_gutter = 200
 
 const style: Html = embed "style.html"
@@ -29,24 +32,30 @@ pub fn Scale.ms_to_fill(self, width: Int) -> Int { (width * @ms).ceil_div(@pixel
 
 pub type Canvas {
   pub readonly width: Width,
+  pub readonly plot_left: Int,
   pub y: Int = 0,  // where the next panel begins
   start: Int,
   length: Int,
   parts: List<Html> = [],
 }
 
-pub fn Canvas.new(build: Build, width: Width) -> Canvas {
+// The plots leave room for the longest of `names`, up to a third of the width.
+pub fn Canvas.new(build: Build, width: Width, names: [Str] = []) -> Canvas {
+  longest = names.map(name => unicode.display_width(printf.replace_control_chars(name))).max()
+  plot_left = (margin + pixels_for(longest else 0) + name_gap).clamp(least_plot_left, width / 3)
+
   // A build that took no time still needs an axis.
-  Canvas { width, start: build.start, length: max(build.length(), 1) }
+  Canvas { width, plot_left, start: build.start, length: max(build.length(), 1) }
 }
 
 pub fn Canvas.plot_right(self) -> Int { @width - right_gutter }
 pub fn Canvas.figures_right(self) -> Int { @width - margin - 6 }
-pub fn Canvas.plot_width(self) -> Int { @plot_right() - plot_left }
+pub fn Canvas.plot_width(self) -> Int { @plot_right() - @plot_left }
+pub fn Canvas.names_right(self) -> Int { @plot_left - name_gap }
 pub fn Canvas.scale(self) -> Scale { Scale { ms: @length, pixels: @plot_width() } }
 
 pub fn Canvas.x(self, time: Int) -> F64 {
-  F64(plot_left) + F64(time - @start) / F64(@length) * F64(@plot_width())
+  F64(@plot_left) + F64(time - @start) / F64(@length) * F64(@plot_width())
 }
 
 pub fn number(value: F64) -> Text { value.to_fixed(2).without_trailing_zeros() }
@@ -114,7 +123,7 @@ pub fn Canvas.label(edit self, class: Str, x: Int, y: Int, text: Str) {
 
 // Names a row, to the left of the plot.
 pub fn Canvas.row_name(edit self, strip: Strip, name: Str) {
-  @label("name end", plot_left - 8, strip.middle(), short_name(name))
+  @label("name end", @names_right(), strip.middle(), @short_name(name))
 }
 
 // Writes a name on a span, if enough of it fits to be useful.
@@ -138,7 +147,7 @@ pub data Tag { name: Text, tips: List<Text> }
 pub fn Canvas.tags(edit self, tags: [Tag]) {
   var left = margin, line = @next_strip(tag_line_height)
   for tag in tags {
-    name = short_name(tag.name)
+    name = @short_name(tag.name)
     name_width = pixels_for(max(unicode.display_width(name), 1))
     width = name_width + 2 * tag_padding
     if left + width > @width - margin {
@@ -158,13 +167,15 @@ pub fn Canvas.tags(edit self, tags: [Tag]) {
 }
 
 // Shortens a name to fit to the left of the plot.
-fn short_name(name: Str) -> Text { shortened(name, columns_in(F64(plot_left - margin - 8))) }
+fn Canvas.short_name(self, name: Str) -> Text {
+  shortened(name, columns_in(F64(@names_right() - margin)))
+}
 
 fn pixels_for(columns: Int) -> Int {
   (F64(columns) * name_char_width).ceil().to_int() else panic("a name has few columns")
 }
 
-fn columns_in(pixels: F64) -> Int { (pixels / name_char_width).to_int_clamped(0, 1000) }
+fn columns_in(pixels: F64) -> Int { (pixels / name_char_width).to_int_clamped(0, max_width) }
 
 // Cuts out the middle, since steps' names tend to differ at both ends.
 fn shortened(name: Str, columns: Int) -> Text {

@@ -26,7 +26,10 @@ pub fn svg(build: Build, width: Width, lane_limit: LaneLimit? = none) -> Text {
   var layout = lanes.lay_out(build)
   if lane_limit is some(limit) { layout.keep_busiest(limit, build, load) }
 
-  var picture = Canvas(build, width)
+  // Workers with no lane count too, so that a limit on the lanes doesn't move the plots.
+  names =
+    links.map(link => build.steps[link.step].name[..]) + build.steps.map(step => step.worker[..])
+  var picture = Canvas(build, width, names)
   draw_summary(edit picture, build, links, load.by_worker.size)
   draw_bad_data(edit picture, build)
   draw_legend(edit picture, has_shared_lane: layout.shared_lane is not none)
