@@ -902,3 +902,38 @@ test "long names that differ in the middle are shown whole" with scenarios {
     expect workers.all(name => lane_labels(picture).has(name))
   })
 }
+
+test "the shared lane has a row for the chain, one for bad data and one for the rest"
+    with scenarios {
+  input = """
+    step,worker,start,end,needs
+    gen,main,0,60000,
+    docs,main,60000,97000,gen
+    long,pod-1,0,90000,
+    lint,pod-2,20000,30000,
+    format,pod-3,25000,40000,
+    early,pod-4,50000,70000,gen
+    link,pod-5,90000,98000,long
+    """
+  stderr = "buildwait: bad data: \"early\" started 10s before its prerequisite \"gen\" ended\n"
+  with_tool(() => {
+    expect run_command("chart - --lanes 1 -o build.svg", input)
+      == CommandResult { exit_code: 1, stderr }
+    picture = read_file("build.svg") else panic("no chart was saved")
+    expect lane_labels(picture) == ["main", "2 steps, 99% busy", "5 other workers", "5 steps"]
+
+    bars = ["step", "chain-step", "merged"].flat_map(class => lane_bars(picture, class))
+    rows = List.filled_by(4, row => {
+      bars.filter(bar => bar.y == bars[0].y + F64(24 * row)).map(bar => copy bar.tip.lines()[0])
+    })
+
+    expect rows == [
+      ["gen on main", "docs on main"],
+      ["long on pod-1", "link on pod-5"],
+      ["early on pod-4"],
+      ["2 steps in 20s"],
+    ]
+    expect panel(picture, "Steps by worker")
+      .contains("<path class='flag' d='M720 {bars[0].y + 52.0}l")
+  })
+}
