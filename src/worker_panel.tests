@@ -268,7 +268,57 @@ test "with a shared lane, each step shows in its row, in red if it's on the chai
 
     if step.start < step.end {
       color = color_at(painted, (x_of(build, step.start) + x_of(build, step.end)) / 2.0, top + 10.0)
-      expect color.is_strong_red() or (color.is_blue() and not is_on_chain)
+      is_shared = not layout.lanes.any(lane => lane.worker == step.worker)
+      expect if is_on_chain {
+        color.is_strong_red()
+      } else {
+        // In a worker's own lane, a tiny step on the chain is widened over its neighbors.
+        color.is_blue() or (color.is_strong_red() and not is_shared)
+      }
+    }
+  }
+}
+
+// Returns 0 for a bar on the chain, 1 for another flagged one, and 2 for the rest.
+fn rank_of(class: Str, bar: Drawn) -> Int {
+  if class == "chain-step" { 0 } else if bar.tip.contains("\nbad data: ") { 1 } else { 2 }
+}
+
+test "in the shared lane, each kind of bar has a row to itself, with its flags" (
+  sketches: Sketches,
+  has_tiny_steps: Bool,
+  has_throwaway_workers: Bool,
+) {
+  build = Build(lanes_build(sketches, has_tiny_steps).steps.map(step => {
+    Step { ..step, worker: if has_throwaway_workers { step.name } else { step.worker } }
+  }))
+
+  svg = short_chart(build, 1)
+  picture = panel(svg, "Steps by worker")
+  [kept, shared] = elements(picture, "<text class='name end'") else return
+  top = top_of(picture, 0) + attribute(elements(picture, "<rect class='band'")[0], "height")
+  links = chain.find(build)
+  var held = Set<Int>()
+  for id, step in build.steps {
+    if kept.contains(">{step.worker}</text>") { continue }
+    held.add(
+      if links.any(link => link.step == id) { 0 } else if build.is_flagged(id) { 1 } else { 2 }
+    )
+  }
+
+  // The lane has just those rows, and its name is in the middle of them.
+  ranks = held.keys().sorted()
+  expect attribute(shared, "y") == top + F64(12 * ranks.size + 4)
+  expect attribute(panel(svg, "Busy workers"), "y") == top + F64(24 * ranks.size + 30)
+
+  for class in ["chain-step", "step", "merged"] {
+    for bar in drawn(picture, class).filter(bar => bar.y > top) {
+      expect ranks.find(rank_of(class, bar)) is some(row) and bar.y == top + F64(24 * row + 3)
+      expect bar.tip.contains("\nbad data: ")
+        == elements(picture, "<path class='flag' d='M").any(flag => {
+          flag.starts_with("{bar.x} {bar.y + 4.0}l")
+            and flag.contains("<title>{bar.tip.lines()[0]}\n")
+        })
     }
   }
 }
