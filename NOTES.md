@@ -1,7 +1,7 @@
 # Notes
 
 ## Open questions about the spec
-- The `--lanes` ticket merges the shared lane's steps "whatever their length", and makes no exception for the chain or for bad data. A step on the chain keeps its own bar there, since SPEC.md and rule 4 say that it's never merged away. So does a flagged step, as in every other lane. Should flagged steps merge there instead?
+- Should `chart /dev/stdin -o copy.csv < log.csv` be refused? Rule 16 is taken to be about `-` and pipes. Here the log's name leads to log.csv, which is protected, so its copy is replaced as it would be for `chart log.csv`.
 
 ## Rules that must always hold
 1. The chain's running and waiting times add up to the build's length, to the millisecond, and none is negative.
@@ -20,6 +20,8 @@
 14. `--lanes` changes no figure in the summary, the waterfall or the plots.
 15. With N workers or fewer, `--lanes N` changes nothing in the chart.
 16. `--out` never overwrites a file that ends with the log just read from standard input.
+17. In the shared lane, no bar covers one of another kind: on the chain, flagged, or neither.
+18. With no shared lane, no name over 28 characters wide, and all workers in use at some one time, the plots begin 220 pixels from the left and "busy workers" is scaled to all the workers, so the chart is exactly as it has always been.
 
 ## Other rules
 - A log is refused if it has no steps, a blank or repeated step name, a blank worker, a semicolon in a step's name, a step that ends before it starts, a prerequisite that isn't in the log, or a cycle of prerequisites.
@@ -33,7 +35,7 @@
 - A tooltip gives the recorded times, and its "last for" breaks ties as the chain does. A chain step's adds a line with what the chain counts, if that differs.
 - A step is tiny if it's under 4 pixels wide. In a worker's own lane, tiny steps merge if they're next to each other in one row, under a pixel apart.
 - In the shared lane, a step on the chain or a flagged one neither joins two other steps into a bar nor splits them, and isn't in a merged bar's count. The lane's note counts every step.
-- Bars can overlap in the shared lane. Shorter ones are painted over longer ones, and the chain's over all the others, so a step that ran wholly during one on the chain can be hidden by it.
+- In the shared lane, flagged steps can overlap each other in their row, and so can the chain's in bad data. Shorter ones are painted over longer ones.
 - In the lanes, a step on the chain is at least 3 pixels wide, and is painted over any longer step. Two tiny ones at the same spot still overlap, but each has its own bar.
 - In the lanes, only the chain's steps are a strong red. The paler lines that join them go under every bar. No outline is paler than its shape, so a crowd of bars or flags stays visible.
 - The waterfall names the chain's 20 longest steps, by counted time, and totals the others in one row. The lanes and the `chain` command have every one.

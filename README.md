@@ -65,9 +65,11 @@ Every worker gets a lane, so with a worker for each step, the sample's chart wou
 tall. With `--lanes 10`, it's 1,088.
 
 `--lanes N`, from 1 to 1,000,000, keeps the lanes of the N workers that were running something for
-the most milliseconds. A tie goes to the one whose lane comes first. The others share one row below
-those, named as in "3,658 other workers". There, steps of any length make one bar if they overlap or
-are under a pixel apart. **A step on the chain, or a flagged one, still has its own bar.**
+the most milliseconds. A tie goes to the one whose lane comes first. The others share one lane below
+those, named as in "3,658 other workers". It has a row for each kind of step that it holds, from the
+top: those on the chain, other flagged ones, and the rest. **A step on the chain, or a flagged one,
+still has its own bar.** The rest make one bar, whatever their length, if they overlap or are under a
+pixel apart.
 
 The summary, the waterfall and the plots still count every worker. With N workers or fewer, the
 option changes nothing.
@@ -162,12 +164,12 @@ pixel stands for are only tested.
 - Every step is in exactly one bar. A bar is in its steps' row, runs from their earliest start to
   their latest end, and hides no gap of a pixel or more.
 - A step on the chain, or a flagged one, is alone in its bar. That doesn't mean it can be seen: tiny
-  bars can overlap, and in the shared lane a step on the chain can cover a flagged one of any width.
+  bars can overlap, and in the shared lane so can two flagged steps of any width.
 - In a worker's own lane, only steps under 4 pixels wide are merged. Such steps always merge if
   they're next to each other in a row and under a pixel apart, unless one is on the chain or flagged.
 - In the shared lane, steps of any length merge if they overlap or are under a pixel apart, unless
   one is on the chain or flagged.
-- With more than N workers, `--lanes N` keeps N lanes, and has one row below them for the rest. No
+- With more than N workers, `--lanes N` keeps N lanes, and has one below them for the rest. No
   worker loses its lane to one that was busy for less time. Who wins a tie is only tested.
 - With N workers or fewer, `--lanes N` leaves the lanes just as they were.
 

@@ -30,8 +30,9 @@ spec fn is_in_place(build: Build, row_of: [Size], bar: Bar) -> Bool {
     and any id in bar.steps { build.steps[id].end == bar.end }
 }
 
-// Merges each run of tiny steps in a row, and gives every other step a bar of its own. In the
-// shared lane's row, steps can overlap, and merge whatever their length.
+// Merges each run of tiny steps in a row, and gives every other step a bar of its own.
+// `shared_row` is the shared lane's row for steps that are neither on the chain nor flagged. Those
+// can overlap, and merge whatever their length.
 pub fn arrange(
   build: Build,
   links: [Link],
@@ -39,6 +40,11 @@ pub fn arrange(
   scale: Scale,
   shared_row: Size? = none,
 ) -> List<Bar> {
+  require every link in links { shared_row is none or row_of.get(link.step) != shared_row }
+  require every id in 0..build.steps.size {
+    if row_of[id] == shared_row { not build.is_flagged(id) }
+  }
+
   // Every step is in exactly one bar.
   claim is_permutation(result.flat_map(bar => bar.steps), range_list(0, build.steps.size))
 
@@ -90,13 +96,10 @@ pub fn arrange(
     every id in bar.steps { bar.start <= build.steps[id].start }
   }
 
-  // In the shared row, steps that may merge are only in different bars if those are a pixel apart.
+  // In the shared row, steps are only in different bars if those are a pixel apart.
   claim every at, later in result {
     every earlier in result[..at] {
-      if earlier.row == shared_row
-          and later.row == shared_row
-          and may_merge(build, links, scale, true, earlier.steps[0])
-          and may_merge(build, links, scale, true, later.steps[0]) {
+      if earlier.row == shared_row and later.row == shared_row {
         not is_narrower(later.start - earlier.end, 1, scale)
       }
     }
@@ -108,15 +111,11 @@ pub fn arrange(
     (is_tiny or row_of[id] == shared_row) and not on_chain.has(id) and not build.is_flagged(id)
   })
 
-  // In the shared row, the steps that can't merge come last, so that they don't split the others.
   var order: List<StepId> = List.filled_by(build.steps.size, id => id)
-  order.sort_by(id => {
-    is_set_aside = row_of[id] == shared_row and not can_merge[id]
-    (row_of[id], is_set_aside, build.steps[id].start, build.steps[id].end)
-  })
+  order.sort_by(id => (row_of[id], build.steps[id].start, build.steps[id].end))
 
   bars = merge(build, order, row_of, can_merge, scale.ms_to_fill(1))
-  spec keys = sort_keys(build, row_of, can_merge, shared_row)
+  spec keys = sort_keys(build, row_of)
   prove are_sorted(order, keys)
   proof bars_keep_order(bars, keys)
   proof shared_bars_are_apart(build, bars, row_of, can_merge, shared_row, scale.ms_to_fill(1))

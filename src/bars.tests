@@ -40,11 +40,17 @@ test "a bar is in its steps' row, and spans just them" (sketches: Sketches, scal
   }
 }
 
-// Every worker but main is in the shared lane, which is row 1.
+// Every worker but main is in the shared lane, where row 2 has the steps that can merge, and row 1
+// has the others.
 fn shared_bars(build: Build, ms_per_pixel: Int) -> List<Bar> {
-  row_of: List<Size> = build.steps.map(step => if step.worker == "main" { 0 } else { 1 })
+  links = chain.find(build)
+  row_of: List<Size> = List.filled_by(build.steps.size, id => {
+    is_alone = links.any(link => link.step == id) or build.is_flagged(id)
+    if build.steps[id].worker == "main" { 0 } else if is_alone { 1 } else { 2 }
+  })
+
   scale = Scale { ms: ms_per_pixel, pixels: 1 }
-  arrange(build, chain.find(build), row_of, scale, shared_row: 1).filter(bar => bar.row == 1)
+  arrange(build, links, row_of, scale, shared_row: 2).filter(bar => bar.row > 0)
 }
 
 // At 10 ms a pixel, lists the shared lane's bars, each with its times.
@@ -66,12 +72,12 @@ test "in the shared lane, a step on the chain or a flagged one is alone, and spl
   needs = each("", "last")
   last = if needs == "" { "last,main,200,999,odd" } else { "last,main,0,999," }
   expect shared_bars_of(["a,w1,0,300,", "odd,w2,100,200,{needs}", "b,w3,250,400,", last])
-    == ["a+b 0..400", "odd 100..200"]
+    == ["odd 100..200", "a+b 0..400"]
 }
 
 test "in the shared lane, a step on the chain doesn't join the steps on either side of it" {
   expect shared_bars_of(["a,w1,0,100,", "gen,w2,50,200,", "b,w3,150,300,", "last,main,200,999,gen"])
-    == ["a 0..100", "b 150..300", "gen 50..200"]
+    == ["gen 50..200", "a 0..100", "b 150..300"]
 }
 
 test "the shared lane's bars are the groups that near steps make, pair by pair" (

@@ -24,7 +24,7 @@ pub fn svg(build: Build, width: Width, lane_limit: LaneLimit? = none) -> Text {
   links = chain.find(build)
   load = activity.measure(build)
   var layout = lanes.lay_out(build)
-  if lane_limit is some(limit) { layout.keep_busiest(limit, build, load) }
+  if lane_limit is some(limit) { layout.keep_busiest(limit, build, links, load) }
 
   // Workers with no lane count too, so that a limit on the lanes doesn't move the plots.
   names =

@@ -1,6 +1,7 @@
 // Lays the steps out by worker.
 import ./activity { Activity }
 import ./build { Build, Step, StepId, Time }
+import ./chain { Link }
 
 // How many workers may have a lane of their own.
 pub type LaneLimit = Int where 1 <= it <= 1_000_000
@@ -8,8 +9,14 @@ pub type LaneLimit = Int where 1 <= it <= 1_000_000
 // A worker gets more than one row only if it ran steps side by side.
 pub data Lane { worker: Text, first_row: Size, row_count: Size, steps: List<StepId> }
 
-// One row, below the other lanes, for all the workers that have none of their own.
-pub data SharedLane { row: Size, worker_count: Size, step_count: Size }
+// The shared lane's rows are in this order. A step on the chain may be flagged too.
+pub type Kind = on_chain | flagged | rest
+
+// A lane below the others, for all the workers that have none of their own. It has a row for each
+// kind of step that it holds.
+pub data SharedLane { first_row: Size, rows: List<Kind>, worker_count: Size, steps: List<StepId> }
+
+pub fn SharedLane.row_for(self, kind: Kind) -> Size? { @first_row + try @rows.find(kind) }
 
 // `row_of` has each step's row, counting from the top of the first lane.
 pub data Layout { lanes: List<Lane>, row_of: List<Size>, row_count: Size, shared_lane: SharedLane? }
@@ -40,18 +47,25 @@ pub fn lay_out(build: Build) -> Layout {
 }
 
 // Leaves the busiest workers their lanes, and moves the others' steps to a shared one.
-pub fn Layout.keep_busiest(edit self, limit: LaneLimit, build: Build, load: Activity) {
+pub fn Layout.keep_busiest(
+  edit self,
+  limit: LaneLimit,
+  build: Build,
+  links: [Link],
+  load: Activity,
+) {
   require @shared_lane is none
 
-  // There's at most one lane more than the limit, and it has the other workers in a single row.
+  // There's at most one lane more than the limit, and it has the other workers, in the last rows.
   claim if (old @lanes).size <= limit {
     identical(self, old self)
   } else {
     @lanes.size == limit
       and @shared_lane is some(lane)
       and lane.worker_count == (old @lanes).size - limit
-      and lane.row == @lanes.sum(each => each.row_count)
-      and @row_count == lane.row + 1
+      and lane.first_row == @lanes.sum(each => each.row_count)
+      and @row_count == lane.first_row + lane.rows.size
+      and lane.rows.size <= 3
   }
 
   // No worker loses its lane to one that was less busy.
@@ -67,14 +81,7 @@ pub fn Layout.keep_busiest(edit self, limit: LaneLimit, build: Build, load: Acti
   busy_ms = @lanes.map(lane => load.busy_ms(build, lane.worker))
   busiest = pick_busiest(busy_ms, limit)
   kept = busiest.map(at => @lanes[at])
-  shared_row = kept.sum(lane => lane.row_count)
-  shared_lane = SharedLane {
-    row: shared_row,
-    worker_count: @lanes.size - limit,
-    step_count: @row_of.size - kept.sum(lane => lane.steps.size),
-  }
-
-  var lanes = List<Lane>(), row_of = List.filled(@row_of.size, shared_lane.row), first_row = 0
+  var lanes = List<Lane>(), row_of = copy @row_of, first_row = 0
   for at, lane in kept {
     invariant lanes.size == at and every done in 0..at { lanes[done].worker == kept[done].worker }
 
@@ -86,7 +93,40 @@ pub fn Layout.keep_busiest(edit self, limit: LaneLimit, build: Build, load: Acti
   prove every at, lane in lanes { lane.worker == @lanes[busiest[at]].worker }
   prove every at in busiest { lanes.any(lane => lane.worker == @lanes[at].worker) }
   prove every at, lane in lanes { load.busy_ms(build, lane.worker) == busy_ms[busiest[at]] }
-  self = Layout { lanes, row_of, row_count: shared_row + 1, shared_lane }
+
+  shared_lane = share(edit row_of, build, links, kept, worker_count: @lanes.size - limit)
+  self = Layout { lanes, row_of, row_count: first_row + shared_lane.rows.size, shared_lane }
+}
+
+// Moves each step that's in none of the kept lanes to its kind's row, in a lane below them.
+fn share(
+  edit row_of: [Size],
+  build: Build,
+  links: [Link],
+  kept: [Lane],
+  worker_count: Size,
+) -> SharedLane {
+  var is_shared = List.filled(build.steps.size, true)
+  for id in kept.flat_map(lane => lane.steps) { is_shared[id] = false }
+  steps = List.filled_by(build.steps.size, id => StepId(id)).filter(id => is_shared[id])
+
+  on_chain = Set.of(links.map(link => link.step))
+  kinds: List<Kind> = steps.map(id => {
+    if on_chain.has(id) { :on_chain } else if build.is_flagged(id) { :flagged } else { :rest }
+  })
+
+  lane = SharedLane {
+    first_row: kept.sum(each => each.row_count),
+    rows: Kind.all.filter(kind => kinds.has(kind)),
+    worker_count,
+    steps,
+  }
+
+  for at, id in steps {
+    row_of[id] = lane.row_for(kinds[at]) else panic("each kind has a row")
+  }
+
+  lane
 }
 
 // Returns the positions of the greatest times, in order. A tie goes to the earlier position.

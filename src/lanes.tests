@@ -59,7 +59,7 @@ test "a step goes in the first of its worker's rows that's free" (sketches: Sket
 
 fn busiest_of(build: Build, limit: LaneLimit) -> Layout {
   var layout = lay_out(build)
-  layout.keep_busiest(limit, build, activity.measure(build))
+  layout.keep_busiest(limit, build, chain.find(build), activity.measure(build))
   layout
 }
 
@@ -67,7 +67,8 @@ test "steps side by side count once toward the busiest, and a tie goes to the fi
   build = build_from(["a,w1,0,20,", "b,w1,0,20,", "c,w10,0,30,", "d,w2,40,70,", "e,z,0,98,"])
   layout = busiest_of(build, 2)
   expect layout.lanes.map(lane => lane.worker) == ["w2", "z"]
-  expect layout.shared_lane == SharedLane { row: 2, worker_count: 2, step_count: 3 }
+  expect layout.shared_lane
+    == SharedLane { first_row: 2, rows: [:rest], worker_count: 2, steps: [0, 1, 2] }
 }
 
 test "a lane that's kept moves up with all its rows" {
@@ -110,15 +111,26 @@ test "the busiest keep their lanes, as if the others weren't there" (
   expect layout.lanes.map(
     lane => (lane.worker[..], lane.first_row, lane.row_count, lane.steps.size)
   ) == alone.lanes.map(lane => (lane.worker[..], lane.first_row, lane.row_count, lane.steps.size))
-  expect layout.row_count == alone.row_count + 1
+
+  ids = List.filled_by(build.steps.size, id => StepId(id))
+  shared = ids.filter(id => not kept.has(build.steps[id].worker))
+  on_chain = shared.filter(id => chain.find(build).any(link => link.step == id))
+  flagged = shared.filter(id => build.is_flagged(id) and not on_chain.has(id))
+  rest = shared.filter(id => not on_chain.has(id) and not flagged.has(id))
+  rows = [(Kind.on_chain, on_chain), (Kind.flagged, flagged), (Kind.rest, rest)].filter(
+    row => not row.1.is_empty()
+  )
+  expect layout.row_count == alone.row_count + rows.size
   expect layout.shared_lane == SharedLane {
-    row: alone.row_count,
+    first_row: alone.row_count,
+    rows: rows.map(row => row.0),
     worker_count: workers.size - limit,
-    step_count: build.steps.size - own_steps.size,
+    steps: shared,
   }
 
   for id, step in build.steps {
-    own_id = own_steps.find_where(own => own.name == step.name)
-    expect layout.row_of[id] == (own_id.map(at => alone.row_of[at]) else alone.row_count)
+    own_row = own_steps.find_where(own => own.name == step.name).map(at => alone.row_of[at])
+    shared_row = rows.find_where(row => row.1.has(id)).map(at => alone.row_count + at)
+    expect layout.row_of[id] == (own_row else shared_row)
   }
 }

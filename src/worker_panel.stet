@@ -20,14 +20,16 @@ pub fn draw(edit picture: Canvas, build: Build, links: [Link], load: Activity, l
   draw_handovers(edit picture, links, layout.row_of, area)
 
   on_chain = Map.of(links, link => (link.step, link))
-  shared_row = layout.shared_lane?.row
+  shared_row = layout.shared_lane?.row_for(:rest)
   all_bars = bars.arrange(build, links, layout.row_of, picture.scale(), shared_row)
-  for bar in all_bars.filter(bar => bar.row != shared_row and not on_chain.has(bar.steps[0])) {
+  off_chain = all_bars.filter(bar => not on_chain.has(bar.steps[0]))
+  own_rows = layout.shared_lane?.first_row else layout.row_count
+  for bar in off_chain.filter(bar => bar.row < own_rows) {
     draw_bar(edit picture, build, bar, bar_strip(area, bar.row), link: none)
   }
 
-  // A flagged step can overlap other bars in the shared lane, so the briefest go on top.
-  shared_bars = all_bars.filter(bar => bar.row == shared_row and not on_chain.has(bar.steps[0]))
+  // Flagged steps can overlap each other in the shared lane, so the briefest go on top.
+  shared_bars = off_chain.filter(bar => bar.row >= own_rows)
   for bar in shared_bars.sorted_by(bar => bar.start - bar.end) {
     draw_shared_bar(edit picture, build, bar, bar_strip(area, bar.row))
   }
@@ -73,8 +75,9 @@ fn draw_lanes(edit picture: Canvas, build: Build, load: Activity, layout: Layout
 
   if layout.shared_lane is some(lane) {
     name = lane.worker_count.with_noun("other worker", "other workers")
-    note = lane.step_count.with_noun("step", "steps")
-    draw_lane(edit picture, layout.lanes.size, lane_strip(area, lane.row, 1), name, note)
+    note = lane.steps.size.with_noun("step", "steps")
+    strip = lane_strip(area, lane.first_row, lane.rows.size)
+    draw_lane(edit picture, layout.lanes.size, strip, name, note)
   }
 }
 

@@ -209,7 +209,7 @@ test "only a step on the chain is red, and no line covers a step or its queueing
 
 fn short_chart(build: Build, limit: lanes.LaneLimit) -> Text { chart.svg(build, 1400, limit) }
 
-test "in the shared lane, the chain and bad data keep their bars, over the merged one" {
+test "in the shared lane, the chain and bad data keep their bars, above the merged one" {
   build = build_from([
     "hog,main,0,9000,", "a,p1,0,6000,", "b,p2,500,7000,", "gen,p3,1000,2000,",
     "early,p4,3000,4000,hog", "link,p5,8000,9800,gen",
@@ -224,12 +224,13 @@ test "in the shared lane, the chain and bad data keep their bars, over the merge
   expect drawn(picture, "queued").map(bar => (bar.x, bar.y, bar.width))
     == [(220.0, top + 19.0, 100.0), (420.0, top + 19.0, 600.0)]
   expect color_at(painted, 370.0, top + 10.0).is_strong_red()
-  expect color_at(painted, 520.0, top + 10.0) == paint.color_of(svg, "step", "stroke")
-  expect picture.contains("<path class='flag' d='M520 {top + 7.0}l")
+  expect color_at(painted, 520.0, top + 34.0) == paint.color_of(svg, "step", "stroke")
+  expect picture.contains("<path class='flag' d='M520 {top + 31.0}l")
 }
 
 test "a long flagged step doesn't hide a shorter bar in the shared lane" {
-  build = build_from(["hog,main,0,9800,", "early,p1,0,9000,hog", "a,p2,1000,2000,"])
+  needs = each("", "hog")
+  build = build_from(["hog,main,0,9800,", "early,p1,0,9000,hog", "a,p2,1000,2000,{needs}"])
   expect drawn(panel(short_chart(build, 1), "Steps by worker"), "step").map(bar => bar.width)
     == [900.0, 100.0]
 }
@@ -244,7 +245,7 @@ test "with a shared lane, each step shows in its row, in red if it's on the chai
   (picture, painted) = (panel(svg, "Steps by worker"), paint.patches(svg, "Steps by worker"))
   links = chain.find(build)
   var layout = lanes.lay_out(build)
-  layout.keep_busiest(limit, build, activity.measure(build))
+  layout.keep_busiest(limit, build, links, activity.measure(build))
 
   (on_chain, others) = (drawn(picture, "chain-step"), drawn(picture, "step"))
   merged = drawn(picture, "merged").sum(bar => bar.tip.cut(' ').0.to_int() else panic("no count"))
@@ -328,7 +329,7 @@ test "a lane that's kept has the same bars as before" (sketches: Sketches, has_t
   (full, short) = (lanes_of(build), panel(short_chart(build, 2), "Steps by worker"))
   before = lanes.lay_out(build)
   var after = copy before
-  after.keep_busiest(2, build, activity.measure(build))
+  after.keep_busiest(2, build, chain.find(build), activity.measure(build))
   for id in after.lanes.flat_map(lane => lane.steps) {
     expect bars_in_row(short, after.row_of[id]) == bars_in_row(full, before.row_of[id])
   }

@@ -1,31 +1,24 @@
 // Lemmas for the claims that rest on the order in which steps are merged.
 part of bars
 
-// Each step's row, whether it's set aside, and its start.
-spec fn sort_keys(
-  build: Build,
-  row_of: [Size],
-  can_merge: [Bool],
-  shared_row: Size?,
-) -> [(Int, Bool, Int)] {
-  range_list(0, build.steps.size).map(id => {
-    row = row_of.get(id) else 0
-    (Int(row), row == shared_row and can_merge.get(id) != true, Int(build.steps[id].start))
-  })
+// Each step's row and start.
+spec fn sort_keys(build: Build, row_of: [Size]) -> [(Int, Int)] {
+  range_list(0, build.steps.size)
+    .map(id => (Int(row_of.get(id) else 0), Int(build.steps[id].start)))
 }
 
-spec fn is_no_later(keys: [(Int, Bool, Int)], a: Int, b: Int) -> Bool {
+spec fn is_no_later(keys: [(Int, Int)], a: Int, b: Int) -> Bool {
   0 <= a < keys.size and 0 <= b < keys.size and keys[a] <= keys[b]
 }
 
-spec fn are_sorted(ids: [StepId], keys: [(Int, Bool, Int)]) -> Bool {
+spec fn are_sorted(ids: [StepId], keys: [(Int, Int)]) -> Bool {
   every later in 0..ids.size {
     every earlier in 0..=later { is_no_later(keys, ids[earlier], ids[later]) }
   }
 }
 
 // If the bars' steps are in order, then so is each bar, and so are their first steps.
-proof fn bars_keep_order(bars: [Bar], keys: [(Int, Bool, Int)]) {
+proof fn bars_keep_order(bars: [Bar], keys: [(Int, Int)]) {
   require every bar in bars { bar.steps.size > 0 }
   require are_sorted(bars.flat_map(bar => bar.steps), keys)
   claim every bar in bars {
@@ -41,8 +34,7 @@ proof fn bars_keep_order(bars: [Bar], keys: [(Int, Bool, Int)]) {
   if bars.size > 0 { bars_keep_order(bars[..bars.size - 1], keys) }
 }
 
-// The shared row's bars that may merge are side by side in the list, and each is apart from the
-// next.
+// The shared row's bars are side by side in the list, and each is apart from the next.
 proof fn shared_bars_are_apart(
   build: Build,
   bars: [Bar],
@@ -53,8 +45,11 @@ proof fn shared_bars_are_apart(
 ) {
   require every bar in bars { is_in_place(build, row_of, bar) }
   require are_apart(bars, can_merge, least_gap)
+  require every bar in bars {
+    if bar.row == shared_row { can_merge.get(bar.steps[0]) == true }
+  }
 
-  spec keys = sort_keys(build, row_of, can_merge, shared_row)
+  spec keys = sort_keys(build, row_of)
 
   require every later in 0..bars.size {
     every earlier in 0..later {
@@ -64,10 +59,7 @@ proof fn shared_bars_are_apart(
 
   claim every later in 0..bars.size {
     every earlier in 0..later {
-      if bars[earlier].row == shared_row
-          and bars[later].row == shared_row
-          and can_merge.get(bars[earlier].steps[0]) == true
-          and can_merge.get(bars[later].steps[0]) == true {
+      if bars[earlier].row == shared_row and bars[later].row == shared_row {
         bars[later].start - bars[earlier].end >= least_gap
       }
     }
