@@ -177,6 +177,23 @@ test "one early start can cut several steps short" with scenarios {
   with_tool(() => expect_chain(rows, [warning], report))
 }
 
+test "a step that ended before the next one started isn't said to overlap it" with scenarios {
+  rows = ["compile,w1,0,30000,", "stamp,w1,30005,30008,compile", "link,w2,29990,50000,stamp"]
+  warning = `"link" started 18ms before its prerequisite "stamp" ended`
+  report = """
+    The build took 50s. This chain set its finish time (in ms):
+
+    ready at  queued  (idle)  running  worker  step
+           0       0     (0)   29,990  w1      compile (ran 10 ms more, after a later step started)
+      29,990       0     (0)        0  w1      stamp (ran 3 ms more, after a later step started)
+      29,990       0     (0)   20,010  w2      link (bad data: started early)
+       total       0     (0)   50,000
+
+    0 queued + 50,000 running = 50,000 ms
+    """
+  with_tool(() => expect_chain(rows, [warning], report))
+}
+
 test "only the queueing that's counted can be idle" with scenarios {
   rows = [
     "gen,w1,0,1000,", "hog,w2,0,50000,", "stamp,w2,50020,50025,gen", "link,w3,50015,80000,stamp",
