@@ -12,7 +12,7 @@ fn plain_rows(steps: [Step], on_chain: [StepId]) -> List<Text> {
   var cutoff = steps.map(step => step.end).max() else panic("there are steps")
   var rows = List<Text>()
   var all_queued = 0, all_idle = 0, all_running = 0
-  for id in reverse on_chain {
+  for at, id in reverse on_chain {
     step = steps[id]
     var queued = 0, idle = 0, running = 0
     for now in begins..cutoff {
@@ -33,9 +33,15 @@ fn plain_rows(steps: [Step], on_chain: [StepId]) -> List<Text> {
       row.add(" (bad data: started early)")
     }
 
-    more = step.end - step.start - running
+    // The note has to be true as it's worded, and account for all the running that's left out.
+    var more = 0
+    for now in step.start..step.end {
+      more += Int(on_chain[at + 1..].any(later => steps[later].start <= now))
+    }
+
+    expect running + more == step.end - step.start
     if more > 0 {
-      row.add(" (ran {more.with_commas()} ms more, overlapping the next step)")
+      row.add(" (ran {more.with_commas()} ms more, after a later step started)")
     }
 
     rows.insert(0, row)
