@@ -50,7 +50,7 @@ Here a step's queueing is its recorded start less the time when it was ready, ev
 If workers' clocks differ, a step can be recorded as starting before a prerequisite ended. It's
 flagged as bad data, and is ready when it starts. The chain still goes through that prerequisite,
 but each step counts only the queueing and running that lie before the next one's "ready at". The
-running time that's left out is shown as "ran N ms more".
+running time that's left out is shown as "ran N ms more, after a later step started".
 
 **A log can't tell clock skew from a wrong prerequisite,** so this applies however large the error
 is. A wrong prerequisite can send the chain through steps that never held the build up. Each flag

@@ -52,7 +52,7 @@ test "bad data is flagged, and the chain still adds up" with scenarios {
     The build took 60ms. This chain set its finish time (in ms):
 
     ready at  queued  (idle)  running  worker  step
-           0       0     (0)       47  w1      a (ran 3 ms more, overlapping the next step)
+           0       0     (0)       47  w1      a (ran 3 ms more, after a later step started)
           47       0     (0)       13  w2      b (bad data: started early)
        total       0     (0)       60
 
@@ -126,7 +126,7 @@ test "a few milliseconds of skew don't turn a long step into queueing" with scen
 
     ready at  queued  (idle)  running  worker  step
            0       0     (0)  600,000  w1      compile
-     600,000       1     (1)        0  w1      stamp (ran 2 ms more, overlapping the next step)
+     600,000       1     (1)        0  w1      stamp (ran 2 ms more, after a later step started)
      600,001       0     (0)  299,999  w2      link (bad data: started early)
        total       1     (1)  899,999
 
@@ -147,7 +147,7 @@ test "the chain goes through a late prerequisite, and not back to an earlier one
     ready at  queued  (idle)  running  worker  step
            0       0     (0)    4,000  w2      configure
        4,000      10    (10)  295,990  w1      compile
-     300,000       3     (3)        0  w1      copy (ran 7 ms more, overlapping the next step)
+     300,000       3     (3)        0  w1      copy (ran 7 ms more, after a later step started)
      300,003       0     (0)  119,997  w2      test (bad data: started early)
        total      13    (13)  419,987
 
@@ -166,9 +166,9 @@ test "one early start can cut several steps short" with scenarios {
     The build took 1m 30s. This chain set its finish time (in ms):
 
     ready at  queued  (idle)  running  worker  step
-           0       0     (0)   59,990  w1      compile (ran 10 ms more, overlapping the next step)
-      59,990       0     (0)        0  w1      stamp (ran 2 ms more, overlapping the next step)
-      59,990       0     (0)        0  w1      copy (ran 5 ms more, overlapping the next step)
+           0       0     (0)   59,990  w1      compile (ran 10 ms more, after a later step started)
+      59,990       0     (0)        0  w1      stamp (ran 2 ms more, after a later step started)
+      59,990       0     (0)        0  w1      copy (ran 5 ms more, after a later step started)
       59,990       0     (0)   30,010  w2      link (bad data: started early)
        total       0     (0)   90,000
 
@@ -204,7 +204,7 @@ test "only the queueing that's counted can be idle" with scenarios {
 
     ready at  queued  (idle)  running  worker  step
            0       0     (0)    1,000  w1      gen
-       1,000  49,015    (15)        0  w2      stamp (ran 5 ms more, overlapping the next step)
+       1,000  49,015    (15)        0  w2      stamp (ran 5 ms more, after a later step started)
       50,015       0     (0)   29,985  w3      link (bad data: started early)
        total  49,015    (15)   30,985
 
@@ -243,7 +243,7 @@ test "the chain goes to a prerequisite that ran later, however large the error" 
     The build took 60ms. This chain set its finish time (in ms):
 
     ready at  queued  (idle)  running  worker  step
-           0      20    (10)        0  w1      late (ran 10 ms more, overlapping the next step)
+           0      20    (10)        0  w1      late (ran 10 ms more, after a later step started)
           20       0     (0)       40  w2      b (bad data: started early)
        total      20    (10)       40
 
@@ -260,7 +260,7 @@ test "a step that began before the next one counts its time until then" with sce
 
     ready at  queued  (idle)  running  worker  step
            0       0     (0)  600,000  w1      compile
-     600,000       2     (2)        1  w1      stamp (ran 1 ms more, overlapping the next step)
+     600,000       2     (2)        1  w1      stamp (ran 1 ms more, after a later step started)
      600,003       0     (0)  299,997  w2      link (bad data: started early)
        total       2     (2)  899,998
 
@@ -385,7 +385,7 @@ test "a tie compares queueing as it was recorded, though the chain cuts it short
     The build took 1m 20s. This chain set its finish time (in ms):
 
     ready at  queued    (idle)  running  worker  step
-           0  10,005  (10,005)   39,995  w2      compile (ran 20 ms more, overlapping the next step)
+           0  10,005  (10,005)   39,995  w2      compile (ran 20 ms more, after a later step started)
       50,000       0       (0)   30,000  w3      link (bad data: started early)
        total  10,005  (10,005)   69,995
 
@@ -401,8 +401,8 @@ test "a flagged step adds no queueing to its trail" with scenarios {
     The build took 5s. This chain set its finish time (in ms):
 
     ready at  queued  (idle)  running  worker  step
-           0       0     (0)      900  w1      gen (ran 100 ms more, overlapping the next step)
-         900       0     (0)        0  w1      pack (ran 4,000 ms more, overlapping the next step)
+           0       0     (0)      900  w1      gen (ran 100 ms more, after a later step started)
+         900       0     (0)        0  w1      pack (ran 4,000 ms more, after a later step started)
          900       0     (0)    4,100  w2      upload (bad data: started early)
        total       0     (0)    5,000
 

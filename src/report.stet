@@ -29,7 +29,7 @@ fn row(build: Build, load: Activity, link: Link) -> List<Text> {
   if build.is_flagged(link.step) { name.add(" (bad data: started early)") }
   uncounted = link.uncounted_running(build)
   if uncounted > 0 {
-    name.add(" (ran {uncounted.with_commas()} ms more, overlapping the next step)")
+    name.add(" (ran {uncounted.with_commas()} ms more, after a later step started)")
   }
 
   [
