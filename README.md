@@ -158,9 +158,11 @@ results. "Good data" means that no step is flagged.
   waiting for a prerequisite.
 - A plot's peak is the highest of those counts. Its average comes from their exact sum, but the
   division is only tested.
+- The figure for the most workers in use is just as defined under "Many workers", and no more than
+  that are ever busy at once. That the plot uses it as its scale is only tested.
 
-**The lanes and their bars.** Which lane and row each step goes in, their order, and how much time a
-pixel stands for are only tested.
+**The lanes and their bars.** Which lane each step goes in, its row in a worker's own lane, the lanes'
+order, and how much time a pixel stands for are only tested.
 - Every step is in exactly one bar. A bar is in its steps' row, runs from their earliest start to
   their latest end, and hides no gap of a pixel or more.
 - A step on the chain, or a flagged one, is alone in its bar. That doesn't mean it can be seen: tiny
@@ -171,6 +173,9 @@ pixel stands for are only tested.
   one is on the chain or flagged.
 - With more than N workers, `--lanes N` keeps N lanes, and has one below them for the rest. No
   worker loses its lane to one that was busy for less time. Who wins a tie is only tested.
+- The shared lane has every step that's in no other, in at most three rows. Steps of one kind are in
+  the same row, and the kinds are in different ones: the chain's, then other flagged ones, then the
+  rest. That the bars and flags are drawn on those rows is only tested.
 - With N workers or fewer, `--lanes N` leaves the lanes just as they were.
 
 **A replay**
@@ -190,13 +195,15 @@ pixel stands for are only tested.
 ## What's checked as it runs
 - Each step comes after its prerequisites in the reader's order, which the proofs rely on. If one
   didn't, the program would stop with exit code 101.
+- So it would if a step on the chain, or a flagged one, were in the shared lane's row that merges.
 
 ## What's only tested
 - Reading the log, including its timestamps and lists of prerequisites, and which logs are refused.
   Generated logs have awkward names, cycles, and their rows and columns in any order, which has to
   make no difference.
 - The messages and exit codes, including that standard error lists every case of bad data.
-- The table that `chain` prints, which is compared with a plain version.
+- The table that `chain` prints, which is compared with a plain version. That includes whether each
+  "ran N ms more" is just the time that the step ran after a later one on the chain started.
 - The SVG. For generated builds, the bars, flags and figures of the waterfall and the lanes are read
   back and compared with the chain and the log. The plots' shapes, scales, peaks and averages are
   compared with a census of each millisecond. The legend is compared with the bars' fills.

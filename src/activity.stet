@@ -222,16 +222,52 @@ pub fn most_running(build: Build) -> Int {
   Level.of(build.steps.map(step => Span { start: step.start, end: step.end })).peak()
 }
 
-// Returns the most workers that are in use in any one millisecond. A worker is in use from its
-// first start until just before its last end.
-pub fn most_in_use(build: Build) -> Int {
+// From the worker's first start until just before its last end.
+spec fn is_in_use(steps: [Step], worker: Text, now: Int) -> Bool {
+  (any step in steps { step.worker == worker and step.start <= now })
+    and any step in steps { step.worker == worker and now < step.end }
+}
+
+// Returns the most workers that are in use in any one millisecond.
+pub fn most_in_use(build: Build) -> Int { Level.of(in_use_by_worker(build.steps).values()).peak() }
+
+// The most in use is the highest count of workers, and no count of busy ones is off that scale.
+pub proof fn most_in_use_is_exact(build: Build) {
+  claim if most_in_use(build) returns most and in_use_by_worker(build.steps) returns spans {
+    (every now: Time {
+      spans.keys().count(worker => is_in_use(build.steps, worker, now)) <= most
+    })
+      and (any now: Time {
+        spans.keys().count(worker => is_in_use(build.steps, worker, now)) == most
+      })
+      and every now: Time {
+        spans.keys().count(worker => is_busy(build.steps, worker, now)) <= most
+      }
+  }
+}
+
+fn in_use_by_worker(steps: [Step]) -> Map<Text, Span> {
+  claim every step in steps { result.has(step.worker) }
+  claim every worker, span in result {
+    every now: Time { span.covers(now) == is_in_use(steps, worker, now) }
+  }
+
   var in_use = Map<Text, Span>()
-  for step in build.steps {
+  for at, step in steps {
+    invariant every each in steps[..at] {
+      in_use.get(each.worker) is some(span) and span.start <= each.start and each.end <= span.end
+    }
+
+    invariant every worker, span in in_use {
+      (any each in steps { each.worker == worker and each.start == span.start })
+        and any each in steps { each.worker == worker and each.end == span.end }
+    }
+
     edit span = in_use.get_or_insert(step.worker, Span { start: step.start, end: step.end })
     span = Span { start: min(span.start, step.start), end: max(span.end, step.end) }
   }
 
-  Level.of(in_use.values()).peak()
+  in_use
 }
 
 fn running_by_worker(steps: [Step]) -> Map<Text, List<Span>> {

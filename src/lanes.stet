@@ -46,6 +46,32 @@ pub fn lay_out(build: Build) -> Layout {
   layout
 }
 
+// 0 for a step on the chain, 1 for another flagged one, and 2 for the rest.
+spec fn rank_of(build: Build, links: [Link], id: StepId) -> Int {
+  if links.any(link => link.step == id) { return 0 }
+  if id < build.steps.size and build.is_flagged(id) { 1 } else { 2 }
+}
+
+// The lane has each step that's in none of the others. Steps of one kind are in one of its rows,
+// and the kinds are in order, so that no step can cover one of another kind.
+spec fn keeps_kinds_apart(
+  build: Build,
+  links: [Link],
+  others: [Lane],
+  lane: SharedLane,
+  row_of: [Size],
+) -> Bool {
+  (every id in 0..build.steps.size { lane.steps.has(id) != others.any(own => own.steps.has(id)) })
+    and (every id in lane.steps {
+      id < row_of.size and lane.first_row <= row_of[id] < lane.first_row + lane.rows.size
+    })
+    and every a in lane.steps {
+      every b in lane.steps {
+        (row_of[a] < row_of[b]) == (rank_of(build, links, a) < rank_of(build, links, b))
+      }
+    }
+}
+
 // Leaves the busiest workers their lanes, and moves the others' steps to a shared one.
 pub fn Layout.keep_busiest(
   edit self,
@@ -67,6 +93,8 @@ pub fn Layout.keep_busiest(
       and @row_count == lane.first_row + lane.rows.size
       and lane.rows.size <= 3
   }
+
+  claim if @shared_lane is some(lane) { keeps_kinds_apart(build, links, @lanes, lane, @row_of) }
 
   // No worker loses its lane to one that was less busy.
   claim every kept in @lanes {
@@ -94,7 +122,7 @@ pub fn Layout.keep_busiest(
   prove every at in busiest { lanes.any(lane => lane.worker == @lanes[at].worker) }
   prove every at, lane in lanes { load.busy_ms(build, lane.worker) == busy_ms[busiest[at]] }
 
-  shared_lane = share(edit row_of, build, links, kept, worker_count: @lanes.size - limit)
+  shared_lane = share(edit row_of, build, links, lanes, worker_count: @lanes.size - limit)
   self = Layout { lanes, row_of, row_count: first_row + shared_lane.rows.size, shared_lane }
 }
 
@@ -106,24 +134,41 @@ fn share(
   kept: [Lane],
   worker_count: Size,
 ) -> SharedLane {
-  var is_shared = List.filled(build.steps.size, true)
-  for id in kept.flat_map(lane => lane.steps) { is_shared[id] = false }
-  steps = List.filled_by(build.steps.size, id => StepId(id)).filter(id => is_shared[id])
+  claim keeps_kinds_apart(build, links, kept, result, row_of)
+
+  var placed = Set<StepId>()
+  for at, own in kept {
+    invariant every id: StepId { placed.has(id) == kept[..at].any(each => each.steps.has(id)) }
+
+    placed.extend(own.steps)
+  }
+
+  steps = List.filled_by(build.steps.size, id => StepId(id)).filter(id => not placed.has(id))
+  prove every id in 0..build.steps.size { steps.has(id) != placed.has(id) }
 
   on_chain = Set.of(links.map(link => link.step))
-  kinds: List<Kind> = steps.map(id => {
+  kind_of: List<Kind> = List.filled_by(build.steps.size, id => {
     if on_chain.has(id) { :on_chain } else if build.is_flagged(id) { :flagged } else { :rest }
   })
 
   lane = SharedLane {
-    first_row: kept.sum(each => each.row_count),
-    rows: Kind.all.filter(kind => kinds.has(kind)),
+    first_row: kept.sum(own => own.row_count),
+    rows: Kind.all.filter(kind => steps.any(id => kind_of[id] == kind)),
     worker_count,
     steps,
   }
 
-  for at, id in steps {
-    row_of[id] = lane.row_for(kinds[at]) else panic("each kind has a row")
+  prove every id in lane.steps { Int(kind_of[id]) == rank_of(build, links, id) }
+  prove every later in 0..lane.rows.size {
+    every earlier in 0..later { Int(lane.rows[earlier]) < Int(lane.rows[later]) }
+  }
+
+  for at, id in lane.steps {
+    invariant every done in lane.steps[..at] {
+      done < row_of.size and lane.rows.get(row_of[done] - lane.first_row) == kind_of[done]
+    }
+
+    row_of[id] = lane.row_for(kind_of[id]) else panic("each kind has a row")
   }
 
   lane
