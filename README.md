@@ -62,7 +62,7 @@ so `grep -v lint log.csv | buildwait chart - -o log.csv` replaces log.csv.
 
 ## Many workers
 Every worker gets a lane, so with a worker for each step, the sample's chart would be 88,856 pixels
-tall. With `--lanes 10`, it's 1,088.
+tall. With `--lanes 10`, it's 1,112.
 
 `--lanes N`, from 1 to 1,000,000, keeps the lanes of the N workers that were running something for
 the most milliseconds. A tie goes to the one whose lane comes first. The others share one lane below

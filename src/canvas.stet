@@ -40,7 +40,7 @@ pub type Canvas {
 }
 
 // The plots leave room for the longest of `names`, up to a third of the width.
-pub fn Canvas.new(build: Build, width: Width, names: [Str] = []) -> Canvas {
+pub fn Canvas.new(build: Build, width: Width, names: [Text] = []) -> Canvas {
   longest = names.map(name => unicode.display_width(printf.replace_control_chars(name))).max()
   plot_left = (margin + pixels_for(longest else 0) + name_gap).clamp(least_plot_left, width / 3)
 

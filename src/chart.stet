@@ -27,8 +27,7 @@ pub fn svg(build: Build, width: Width, lane_limit: LaneLimit? = none) -> Text {
   if lane_limit is some(limit) { layout.keep_busiest(limit, build, links, load) }
 
   // Workers with no lane count too, so that a limit on the lanes doesn't move the plots.
-  names =
-    links.map(link => build.steps[link.step].name[..]) + build.steps.map(step => step.worker[..])
+  names = links.map(link => build.steps[link.step].name) + load.by_worker.keys()
   var picture = Canvas(build, width, names)
   draw_summary(edit picture, build, links, load.by_worker.size)
   draw_bad_data(edit picture, build)
