@@ -108,22 +108,31 @@ pub fn Layout.keep_busiest(
 
   busy_ms = @lanes.map(lane => load.busy_ms(build, lane.worker))
   busiest = pick_busiest(busy_ms, limit)
-  kept = busiest.map(at => @lanes[at])
-  var lanes = List<Lane>(), row_of = copy @row_of, first_row = 0
-  for at, lane in kept {
-    invariant lanes.size == at and every done in 0..at { lanes[done].worker == kept[done].worker }
-
-    for id in lane.steps { row_of[id] = first_row + @row_of[id] - lane.first_row }
-    lanes.push(Lane { ..lane, first_row })
-    first_row += lane.row_count
-  }
-
+  var row_of = copy @row_of
+  lanes = move_up(edit row_of, busiest.map(at => @lanes[at]))
   prove every at, lane in lanes { lane.worker == @lanes[busiest[at]].worker }
   prove every at in busiest { lanes.any(lane => lane.worker == @lanes[at].worker) }
   prove every at, lane in lanes { load.busy_ms(build, lane.worker) == busy_ms[busiest[at]] }
 
   shared_lane = share(edit row_of, build, links, lanes, worker_count: @lanes.size - limit)
-  self = Layout { lanes, row_of, row_count: first_row + shared_lane.rows.size, shared_lane }
+  row_count = shared_lane.first_row + shared_lane.rows.size
+  self = Layout { lanes, row_of, row_count, shared_lane }
+}
+
+// Returns the lanes with no rows between them, and moves their steps to match.
+fn move_up(edit row_of: [Size], kept: [Lane]) -> List<Lane> {
+  claim result.size == kept.size and every at, lane in result { lane.worker == kept[at].worker }
+
+  var lanes = List<Lane>(), first_row = 0
+  for at, lane in kept {
+    invariant lanes.size == at and every done in 0..at { lanes[done].worker == kept[done].worker }
+
+    for id in lane.steps { row_of[id] = first_row + row_of[id] - lane.first_row }
+    lanes.push(Lane { ..lane, first_row })
+    first_row += lane.row_count
+  }
+
+  lanes
 }
 
 // Moves each step that's in none of the kept lanes to its kind's row, in a lane below them.
@@ -135,6 +144,8 @@ fn share(
   worker_count: Size,
 ) -> SharedLane {
   claim keeps_kinds_apart(build, links, kept, result, row_of)
+  claim result.first_row == kept.sum(own => own.row_count) and result.rows.size <= 3
+  claim result.worker_count == worker_count
 
   var placed = Set<StepId>()
   for at, own in kept {
