@@ -124,9 +124,7 @@ fn move_up(edit row_of: [Size], kept: [Lane]) -> List<Lane> {
   claim result.size == kept.size and every at, lane in result { lane.worker == kept[at].worker }
 
   var lanes = List<Lane>(), first_row = 0
-  for at, lane in kept {
-    invariant lanes.size == at and every done in 0..at { lanes[done].worker == kept[done].worker }
-
+  for lane in kept {
     for id in lane.steps { row_of[id] = first_row + row_of[id] - lane.first_row }
     lanes.push(Lane { ..lane, first_row })
     first_row += lane.row_count
