@@ -21,7 +21,8 @@ third of the chart's width. A name that still doesn't fit loses its middle, ther
 chain's other steps". **Shortened names can look alike.** A larger `--width` gives them more room.
 
 ## The log
-It's CSV with these columns, and a row for each step in any order. Give `-` for standard input.
+It's CSV with these columns, and a row for each step. The order of the rows never changes the output.
+Give `-` for standard input.
 
     step,worker,start,end,needs
     configure,w1,0,4000,
@@ -115,6 +116,20 @@ times of over 15 digits.
 **A replay is an estimate.** It knows nothing of dispatch delays, special workers or shared disks.
 And since it never keeps a worker free for a step that's about to be ready, more workers or a quicker
 step can occasionally lengthen a build.
+
+## Limits
+- **A log that's cut short can pass for a whole one.** The sample's first 2,000 lines are read as a
+  build of under 18 minutes, with exit code 0. A cut just after a row's last comma drops that step's
+  prerequisites, so its wait for them is called queueing.
+- **One step with placeholder times stretches the build, and isn't flagged.** If a step that never
+  ran is logged at 0 among times since 1970, the build seems to have taken decades, and all the real
+  steps are in the chart's last pixel.
+- **A step that starts in a leap second can be refused as ending before it starts.** A leap second
+  (:60) is read as the second after it, so 23:59:60.900 comes after 00:00:00.100.
+- **A moment's overlap raises a replay's default workers, so `--workers` can show too small a
+  saving.** The rows `a,w1,0,60001,` and `b,w1,60000,120000,` overlap by 1 ms, so the unchanged replay
+  already has 2 workers, and `--workers 2` saves 0 ms. Compare "Replayed as asked" in two runs that
+  both give `--workers`.
 
 ## Exit codes
 | Exit code | Meaning |
