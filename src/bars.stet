@@ -2,7 +2,7 @@
 part proofs/bars
 
 import ./build { Build, StepId, Time }
-import ./canvas { Scale }
+import ./canvas { TimeScale }
 import ./chain { Link }
 
 // A step is tiny if it's narrower than this.
@@ -10,11 +10,17 @@ pub const tiny_pixels = 4
 
 pub data Bar { row: Size, start: Time, end: Time, steps: List<StepId> }
 
-spec fn is_narrower(ms: Int, pixels: Int, scale: Scale) -> Bool {
+spec fn is_narrower(ms: Int, pixels: Int, scale: TimeScale) -> Bool {
   ms * scale.pixels < pixels * scale.ms
 }
 
-spec fn may_merge(build: Build, links: [Link], scale: Scale, is_shared: Bool, id: StepId) -> Bool {
+spec fn may_merge(
+  build: Build,
+  links: [Link],
+  scale: TimeScale,
+  is_shared: Bool,
+  id: StepId,
+) -> Bool {
   id < build.steps.size
     and (is_shared or is_narrower(build.steps[id].end - build.steps[id].start, 4, scale))
     and not links.any(link => link.step == id)
@@ -37,7 +43,7 @@ pub fn arrange(
   build: Build,
   links: [Link],
   row_of: [Size],
-  scale: Scale,
+  scale: TimeScale,
   shared_row: Size? = none,
 ) -> List<Bar> {
   require every link in links { shared_row is none or row_of.get(link.step) != shared_row }
@@ -122,23 +128,23 @@ pub fn arrange(
   bars
 }
 
-spec fn are_apart(bars: [Bar], can_merge: [Bool], least_gap: Int) -> Bool {
+spec fn are_apart(bars: [Bar], can_merge: [Bool], visible_gap: Int) -> Bool {
   every at in 1..bars.size {
     if bars[at - 1].row == bars[at].row
         and bars[at - 1].steps.first() is some(earlier)
         and can_merge.get(earlier) == true
         and bars[at].steps.first() is some(later)
         and can_merge.get(later) == true {
-      bars[at].start - bars[at - 1].end >= least_gap
+      bars[at].start - bars[at - 1].end >= visible_gap
     }
   }
 }
 
-spec fn is_unbroken(build: Build, bar: Bar, least_gap: Int) -> Bool {
+spec fn is_unbroken(build: Build, bar: Bar, visible_gap: Int) -> Bool {
   every at in 1..bar.steps.size {
     bar.steps[at] < build.steps.size and any earlier in 0..at {
       bar.steps[earlier] < build.steps.size
-        and build.steps[bar.steps[at]].start - build.steps[bar.steps[earlier]].end < least_gap
+        and build.steps[bar.steps[at]].start - build.steps[bar.steps[earlier]].end < visible_gap
     }
   }
 }

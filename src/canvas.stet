@@ -25,10 +25,10 @@ const tag_padding = 6
 const tag_gap = 12
 
 // So many milliseconds are drawn across so many pixels.
-pub data Scale { ms: Size, pixels: Size } where ms > 0 and pixels > 0
+pub data TimeScale { ms: Size, pixels: Size } where ms > 0 and pixels > 0
 
 // Returns the shortest time that's at least `width` pixels wide.
-pub fn Scale.ms_to_fill(self, width: Int) -> Int { (width * @ms).ceil_div(@pixels) }
+pub fn TimeScale.ms_to_fill(self, width: Int) -> Int { (width * @ms).ceil_div(@pixels) }
 
 pub type Canvas {
   pub readonly width: Width,
@@ -52,7 +52,7 @@ pub fn Canvas.plot_right(self) -> Int { @width - right_gutter }
 pub fn Canvas.figures_right(self) -> Int { @width - margin - 6 }
 pub fn Canvas.plot_width(self) -> Int { @plot_right() - @plot_left }
 pub fn Canvas.names_right(self) -> Int { @plot_left - name_gap }
-pub fn Canvas.scale(self) -> Scale { Scale { ms: @length, pixels: @plot_width() } }
+pub fn Canvas.time_scale(self) -> TimeScale { TimeScale { ms: @length, pixels: @plot_width() } }
 
 pub fn Canvas.x(self, time: Int) -> F64 {
   F64(@plot_left) + F64(time - @start) / F64(@length) * F64(@plot_width())

@@ -6,7 +6,7 @@ fn canvas_for(length: Int) -> Canvas { Canvas(build_from(["a,w,500,{500 + length
 test "the build fills the plot" {
   canvas = canvas_for(9800)
   expect (canvas.x(500), canvas.x(10_300)) == (220.0, 1200.0)
-  expect canvas.scale() == Scale { ms: 9800, pixels: 980 }
+  expect canvas.time_scale() == TimeScale { ms: 9800, pixels: 980 }
 }
 
 test "the axis has a few round times, however long the build was" {

@@ -50,8 +50,8 @@ fn draw_summary(edit picture: Canvas, build: Build, links: [Link], worker_count:
     "lead",
     canvas.margin,
     82,
-    "The chain that set the finish time ran for {wording.duration(running)} ({wording.share(running, build.length())})"
-      + " and queued for {wording.duration(queued)} ({wording.share(queued, build.length())}).",
+    "The chain that set the finish time ran for {wording.duration(running)} ({wording.percentage(running, build.length())})"
+      + " and queued for {wording.duration(queued)} ({wording.percentage(queued, build.length())}).",
   )
   picture.y = 96
 }

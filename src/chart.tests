@@ -1,10 +1,10 @@
 import unicode
 import ./build { Step, Time }
 import ./build_log
+import ./chain_report
 import ./made_up { Brief, Few, Sketch, Sketches, build_from, build_of }
 import ./paint { color_of, style_of }
 import ./read_back { attribute, drawn, is_near, labels, panel, stands_for, x_of }
-import ./report
 import ./sample
 
 // At a width of 1400, this has a pixel for every 10 ms.
@@ -295,7 +295,7 @@ test "the chart's figures are the ones that the chain command prints" (sketches:
   picture = svg(build, 1400)
   table = chain_table(build)
   bars = drawn(panel(picture, "The chain"), "chain") + drawn(picture, "chain-step")
-  for line in report.text(build).lines()[3..] {
+  for line in chain_report.text(build).lines()[3..] {
     [label, queued, _, running, ..] = line.words().list() else panic("the table has a total")
     (queued_time, running_time) = (duration_in(queued), duration_in(running))
     if label == "total" {
@@ -331,7 +331,7 @@ test "the zero of the log's clock makes no difference" (sketches: Sketches, days
   }))
 
   expect svg(moved, 1400) == svg(build, 1400)
-  expect report.text(moved) == report.text(build)
+  expect chain_report.text(moved) == chain_report.text(build)
 }
 
 // Where shapes crowd together, their outlines are all that's left to see.

@@ -114,7 +114,8 @@ pub fn Layout.keep_busiest(
   prove every at in busiest { lanes.any(lane => lane.worker == @lanes[at].worker) }
   prove every at, lane in lanes { load.busy_ms(build, lane.worker) == busy_ms[busiest[at]] }
 
-  shared_lane = share(edit row_of, build, links, lanes, worker_count: @lanes.size - limit)
+  shared_lane =
+    make_shared_lane(edit row_of, build, links, lanes, worker_count: @lanes.size - limit)
   row_count = shared_lane.first_row + shared_lane.rows.size
   self = Layout { lanes, row_of, row_count, shared_lane }
 }
@@ -134,7 +135,7 @@ fn move_up(edit row_of: [Size], kept: [Lane]) -> List<Lane> {
 }
 
 // Moves each step that's in none of the kept lanes to its kind's row, in a lane below them.
-fn share(
+fn make_shared_lane(
   edit row_of: [Size],
   build: Build,
   links: [Link],

@@ -5,11 +5,11 @@ import system
 import ./build { Build }
 import ./build_log
 import ./canvas
+import ./chain_report
 import ./chart
 import ./lanes
 import ./replay { Changes, Replay }
 import ./replay_report
-import ./report
 import ./sample
 import ./scaling { NoMatch }
 import ./schedule { TooLong }
@@ -148,7 +148,7 @@ fn run(command: Command) -> u8 {
     }
     :chain(log) => {
       build = read_build(log)
-      write(report.text(build))
+      write(chain_report.text(build))
       flag_bad_data(build)
     }
     :replay(log, options) => {

@@ -3,7 +3,7 @@ part proofs/replay
 
 import ./activity
 import ./build { Build, StepId, Time }
-import ./scaling { Scale }
+import ./scaling { ScaleOption }
 import ./schedule { Schedule, TooLong }
 
 pub type WorkerCount = Int where 1 <= it <= 1_000_000
@@ -11,7 +11,7 @@ pub type Order = recorded | longest
 
 pub data Changes {
   workers: WorkerCount? = none,
-  scales: List<Scale> = [],
+  scales: List<ScaleOption> = [],
   order: Order = :recorded,
 }
 

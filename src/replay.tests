@@ -12,7 +12,7 @@ fn plain_worker_count(build: Build) -> Size {
 }
 
 // Each pattern has to be a lone star, or a name.
-fn plain_duration(step: Step, scales: [Scale]) -> Size {
+fn plain_duration(step: Step, scales: [ScaleOption]) -> Size {
   last = scales.last_where(scale => scale.pattern == "*" or scale.pattern == step.name)
   (step.end - step.start) * (last?.percent else 100) / 100
 }
@@ -61,7 +61,7 @@ test "the replay is the one that a plain version works out" (
   order: Order,
 ) {
   scales = scaled.map(((id, share)) => {
-    Scale { pattern: if 0 < id < sketches.size { "s{id}" } else { "*" }, percent: share * 15 }
+    ScaleOption { pattern: if 0 < id < sketches.size { "s{id}" } else { "*" }, percent: share * 15 }
   })
 
   changes = Changes { workers: WorkerCount.of(workers), scales, order }

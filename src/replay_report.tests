@@ -3,12 +3,12 @@ import ./chain
 import ./made_up { Brief, Few, Sketches, build_from, build_of, log_of, with_many_ties }
 import ./replay { Changes, Order, WorkerCount }
 import ./sample
-import ./scaling { Scale }
+import ./scaling { ScaleOption }
 
 data Options { workers: Few, share: Brief, order: Order }
 
 fn Options.changes(self) -> Changes {
-  scale = Scale { pattern: "s*", percent: @share * 15 }
+  scale = ScaleOption { pattern: "s*", percent: @share * 15 }
   Changes { workers: WorkerCount.of(@workers), scales: [scale], order: @order }
 }
 
@@ -24,7 +24,7 @@ fn needs_by_name(build: Build) -> Map<Text, List<Text>> {
   Map.of(build.steps, step => (step.name, step.needs.map(need => build.steps[need].name).sorted()))
 }
 
-fn halving(pattern: Str) -> Changes { Changes { scales: [Scale { pattern, percent: 50 }] } }
+fn halving(pattern: Str) -> Changes { Changes { scales: [ScaleOption { pattern, percent: 50 }] } }
 
 test "in the sample, halving the link saves far more than halving the longest step" {
   build = build_log.parse(sample.log())

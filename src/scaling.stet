@@ -3,24 +3,24 @@ import glob
 import ./build { Step }
 
 pub type Percent = Int where 0 <= it <= 1000
-pub data Scale { pattern: Text, percent: Percent }
+pub data ScaleOption { pattern: Text, percent: Percent }
 pub data NoMatch { pattern: Text }
 
 // Reads PATTERN=PERCENT.
-pub fn parse(text: Str) -> Scale? {
+pub fn parse(text: Str) -> ScaleOption? {
   (pattern, some(digits)) = text.cut_last('=') else return none
-  Scale { pattern, percent: try Percent.of(try digits.parse_digits(10)) }
+  ScaleOption { pattern, percent: try Percent.of(try digits.parse_digits(10)) }
 }
 
 // Only the last scale that matches a step applies.
-spec fn percent_for(step: Step, scales: [Scale]) -> Percent {
+spec fn percent_for(step: Step, scales: [ScaleOption]) -> Percent {
   last = scales.last() else return 100
   if glob.matches_wildcard(to_wildcard(last.pattern), step.name) { return last.percent }
   percent_for(step, scales[..scales.size - 1])
 }
 
 // Scales each step's recorded running time, rounding down.
-pub fn durations(steps: [Step], scales: [Scale]) -> List<Size> {
+pub fn durations(steps: [Step], scales: [ScaleOption]) -> List<Size> {
   claim if succeeds { result.size == steps.size }
   claim if succeeds {
     every id, step in steps {

@@ -2,18 +2,21 @@ import ./build { Time, max_time }
 
 fn step(name: Str, end: Time) -> Step { Step { name, worker: "w", start: 0, end } }
 
-fn scales_of(texts: [Str]) -> List<Scale> {
+fn scales_of(texts: [Str]) -> List<ScaleOption> {
   texts.map(text => parse(text) else panic("it's valid"))
 }
 
 fn is_match(pattern: Str, name: Str) -> Bool {
-  _ = durations([step(name, 1)], [Scale { pattern, percent: 0 }]) catch NoMatch(_) { return false }
+  _ = durations([step(name, 1)], [ScaleOption { pattern, percent: 0 }]) catch NoMatch(_) {
+    return false
+  }
+
   true
 }
 
 test "the percent follows the last equals sign, and is a whole number from 0 to 1000" {
-  expect parse("cc opt=2=1000") == Scale { pattern: "cc opt=2", percent: 1000 }
-  expect parse(" a =0") == Scale { pattern: " a ", percent: 0 }
+  expect parse("cc opt=2=1000") == ScaleOption { pattern: "cc opt=2", percent: 1000 }
+  expect parse(" a =0") == ScaleOption { pattern: " a ", percent: 0 }
   expect parse(each("a", "50", "a=", "a=1001", "a=-1", "a=+5", "a= 5", "a=1.5", "a=5%", "a=5="))
     is none
 }

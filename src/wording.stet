@@ -1,4 +1,4 @@
-// The words that the report and the chart share.
+// The words that the chain's report and the chart share.
 import ./build { Build, StepId }
 import ./chain { Link }
 
@@ -34,12 +34,13 @@ pub fn early_starts(build: Build, id: StepId) -> List<Text> {
   })
 }
 
-// Rounds to the nearest whole percent. A build that took no time has no shares.
-pub fn share(part: i128, whole: Int) -> Text {
+// Rounds to the nearest whole percent. A build that took no time has no percentages.
+pub fn percentage(part: i128, whole: Int) -> Text {
   if whole == 0 { "–" } else { "{(part * 200 + whole) / (i128(whole) * 2)}%" }
 }
 
-expect [share(0, 0), share(1, 3), share(2, 3), share(3, 3)] == ["–", "33%", "67%", "100%"]
+expect [percentage(0, 0), percentage(1, 3), percentage(2, 3), percentage(3, 3)]
+  == ["–", "33%", "67%", "100%"]
 
 // Returns the lines of a step's tooltip.
 pub fn step_details(build: Build, id: StepId) -> List<Text> {

@@ -21,7 +21,7 @@ pub fn draw(edit picture: Canvas, build: Build, links: [Link], load: Activity, l
 
   on_chain = Map.of(links, link => (link.step, link))
   shared_row = layout.shared_lane?.row_for(:rest)
-  all_bars = bars.arrange(build, links, layout.row_of, picture.scale(), shared_row)
+  all_bars = bars.arrange(build, links, layout.row_of, picture.time_scale(), shared_row)
   off_chain = all_bars.filter(bar => not on_chain.has(bar.steps[0]))
   own_rows = layout.shared_lane?.first_row else layout.row_count
   for bar in off_chain.filter(bar => bar.row < own_rows) {
@@ -68,7 +68,7 @@ fn queue_strip(area: Strip, row: Int) -> Strip {
 fn draw_lanes(edit picture: Canvas, build: Build, load: Activity, layout: Layout, area: Strip) {
   for index, lane in layout.lanes {
     strip = lane_strip(area, lane.first_row, lane.row_count)
-    busy = wording.share(load.busy_ms(build, lane.worker), build.length())
+    busy = wording.percentage(load.busy_ms(build, lane.worker), build.length())
     note = "{lane.steps.size.with_noun("step", "steps")}, {busy} busy"
     draw_lane(edit picture, index, strip, lane.worker, note)
   }

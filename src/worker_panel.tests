@@ -30,7 +30,7 @@ fn top_of(picture: Str, row: Int) -> F64 {
 test "each bar is in its row, at its recorded time" (sketches: Sketches, has_tiny_steps: Bool) {
   build = lanes_build(sketches, has_tiny_steps)
   (picture, links) = (lanes_of(build), chain.find(build))
-  scale = canvas.Scale { ms: max(build.length(), 1), pixels: 980 }
+  scale = canvas.TimeScale { ms: max(build.length(), 1), pixels: 980 }
   expected = bars.arrange(build, links, lanes.lay_out(build).row_of, scale)
   expect ["merged", "chain-step", "step"].sum(class => drawn(picture, class).size) == expected.size
   for bar in expected {
@@ -69,7 +69,8 @@ test "each lane has its worker's name and figures" (sketches: Sketches) {
       busy += Int(steps.any(step => step.start <= now < step.end))
     }
 
-    summary = "{steps.size.with_noun("step", "steps")}, {wording.share(busy, build.length())} busy"
+    summary =
+      "{steps.size.with_noun("step", "steps")}, {wording.percentage(busy, build.length())} busy"
     for (label, text) in [(names[at], lane.worker), (figures[at], summary)] {
       expect label.lines()[0].ends_with(">{text}</text>")
       expect attribute(label, "y") == top_of(picture, lane.first_row) + F64(12 * lane.row_count + 4)

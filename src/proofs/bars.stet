@@ -41,10 +41,10 @@ proof fn shared_bars_are_apart(
   row_of: [Size],
   can_merge: [Bool],
   shared_row: Size?,
-  least_gap: Int,
+  visible_gap: Int,
 ) {
   require every bar in bars { is_in_place(build, row_of, bar) }
-  require are_apart(bars, can_merge, least_gap)
+  require are_apart(bars, can_merge, visible_gap)
   require every bar in bars {
     if bar.row == shared_row { can_merge.get(bar.steps[0]) == true }
   }
@@ -60,7 +60,7 @@ proof fn shared_bars_are_apart(
   claim every later in 0..bars.size {
     every earlier in 0..later {
       if bars[earlier].row == shared_row and bars[later].row == shared_row {
-        bars[later].start - bars[earlier].end >= least_gap
+        bars[later].start - bars[earlier].end >= visible_gap
       }
     }
   }
