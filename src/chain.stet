@@ -11,6 +11,12 @@ pub data Link { step: StepId, ready: Time, start: Time, until: Time } where read
 pub fn Link.queued(self) -> Int { @start - @ready }
 pub fn Link.running(self) -> Int { @until - @start }
 
+pub data Totals { queued: Int, running: Int }
+
+pub fn totals(links: [Link]) -> Totals {
+  Totals { queued: links.sum(link => link.queued()), running: links.sum(link => link.running()) }
+}
+
 // Returns how much of its step's running time the link leaves out.
 pub fn Link.uncounted_running(self, build: Build) -> Int {
   step = build.steps[@step]

@@ -2,7 +2,7 @@
 // the waterfall leaves out.
 import ./build { Build }
 import ./canvas { Canvas, Strip, Tag }
-import ./chain { Link }
+import ./chain { Link, Totals }
 import ./wording
 
 // In a longer chain, just the longest links get a row. All of them are drawn in the last row, and
@@ -86,8 +86,7 @@ pub fn draw_other_steps(edit picture: Canvas, build: Build, links: [Link]) {
 fn begin_row(edit picture: Canvas, name: Str, links: [Link], class: Str) -> Strip {
   row = picture.next_strip(row_height)
   picture.row_name(row, name)
-  queued = links.sum(link => link.queued())
-  running = links.sum(link => link.running())
+  Totals { queued, running } = chain.totals(links)
   draw_columns(edit picture, class, row, queued.with_commas(), running.with_commas())
   Strip { top: row.top + 3, height: row_height - 6 }
 }

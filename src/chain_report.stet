@@ -2,15 +2,14 @@
 import unicode
 import ./activity { Activity }
 import ./build { Build }
-import ./chain { Link }
+import ./chain { Link, Totals }
 import ./wording
 
 pub fn text(build: Build) -> Text {
   links = chain.find(build)
   load = activity.measure(build)
   idle = links.sum(link => load.idle_while_queued(build, link))
-  queued = links.sum(link => link.queued())
-  running = links.sum(link => link.running())
+  Totals { queued, running } = chain.totals(links)
 
   var rows: List<List<Text>> = [["ready at", "queued", "(idle)", "running", "worker", "step"]]
   for link in links { rows.push(row(build, load, link)) }

@@ -3,7 +3,7 @@ import ./activity
 import ./activity_panel
 import ./build { Build }
 import ./canvas { Canvas, Strip, Width }
-import ./chain { Link }
+import ./chain { Link, Totals }
 import ./chain_panel
 import ./lanes { LaneLimit }
 import ./wording
@@ -40,8 +40,7 @@ pub fn svg(build: Build, width: Width, lane_limit: LaneLimit? = none) -> Text {
 }
 
 fn draw_summary(edit picture: Canvas, build: Build, links: [Link], worker_count: Int) {
-  running = links.sum(link => link.running())
-  queued = links.sum(link => link.queued())
+  Totals { queued, running } = chain.totals(links)
   size =
     "{build.steps.size.with_noun("step", "steps")} on {worker_count.with_noun("worker", "workers")}"
   picture.label("title", canvas.margin, 36, "Where the build waited")

@@ -1,6 +1,7 @@
 // Makes up the log of a forty-minute build, to try the tool on.
 import csv
 import random
+import ./build_log
 
 const worker_count = 12
 
@@ -64,7 +65,7 @@ pub fn log() -> Text {
   var unscheduled_needs = jobs.map(job => job.needs.size), ready_at = List.filled(jobs.size, 0)
   var free_at = List.filled(worker_count, 0)
   var writer = csv.Writer.for_programs(',', line_ending: :lf)
-  writer.write_row(["step", "worker", "start", "end", "needs"])
+  writer.write_row(build_log.columns)
   while ready.pop((a, b) => a < b) is some((now, id)) {
     job = jobs[id]
     worker = free_at.find_min_by(time => time) else panic("there are workers")
