@@ -1,8 +1,9 @@
 // Plots the busy workers against the waiting steps. There can be a dozen of one and thousands of
 // the other, so each plot has its own scale.
-import ./activity { Activity, Level }
+import ./activity { Activity }
 import ./build { Build }
 import ./canvas { Canvas }
+import ./level { Level }
 
 const plot_height = 64
 

@@ -1,5 +1,5 @@
 // Lemmas for the claims on the counts.
-part of activity
+part of level
 
 // Adds up the changes that have happened by `now`.
 spec fn net(changes: [(Time, Int)], now: Int) -> Int {
