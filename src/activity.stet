@@ -1,19 +1,29 @@
-// Counts the busy workers and the waiting steps over time.
+// Measures what a build's workers and steps were doing over time.
 import ./build { Build, Step, Time }
 import ./chain { Link }
 import ./level { Level, Span }
 
+// Each worker's level is 1 while it's running something.
+pub data BusyTimes { by_worker: Map<Text, Level> }
+
 pub data Activity {
+  busy_times: BusyTimes,
   busy_workers: Level,
-  queued_steps: Level,          // ready, but not started
-  blocked_steps: Level,         // waiting for a prerequisite
-  by_worker: Map<Text, Level>,  // 1 while that worker is busy
+  workers_in_use: Level,  // between their first start and their last end
+  queued_steps: Level,    // ready, but not started
+  blocked_steps: Level,   // waiting for a prerequisite
 }
 
 spec fn is_running(step: Step, now: Int) -> Bool { step.start <= now < step.end }
 
 spec fn is_busy(steps: [Step], worker: Text, now: Int) -> Bool {
   any step in steps { step.worker == worker and is_running(step, now) }
+}
+
+// From the worker's first start until just before its last end.
+spec fn is_in_use(steps: [Step], worker: Text, now: Int) -> Bool {
+  (any step in steps { step.worker == worker and step.start <= now })
+    and any step in steps { step.worker == worker and now < step.end }
 }
 
 spec fn is_waiting(build: Build, step: Step, now: Int) -> Bool { build.start <= now < step.start }
@@ -41,19 +51,16 @@ pub fn measure(build: Build) -> Activity {
     result.blocked_steps.at(now) == build.steps.count(step => is_blocked(build, step, now))
   }
 
-  // Each busy worker is counted once, however many steps it's running.
-  claim every step in build.steps { result.by_worker.has(step.worker) }
-  claim every worker, _ in result.by_worker {
-    any step in build.steps { step.worker == worker }
+  // Each worker is counted once, however many steps it's running.
+  claim result.busy_times.are_of(build.steps)
+  claim every now: Time {
+    result.busy_workers.at(now)
+      == result.busy_times.by_worker.keys().count(worker => is_busy(build.steps, worker, now))
   }
 
   claim every now: Time {
-    result.busy_workers.at(now)
-      == result.by_worker.keys().count(worker => is_busy(build.steps, worker, now))
-  }
-
-  claim every worker, level in result.by_worker {
-    every now: Time { level.at(now) == Int(is_busy(build.steps, worker, now)) }
+    result.workers_in_use.at(now)
+      == result.busy_times.by_worker.keys().count(worker => is_in_use(build.steps, worker, now))
   }
 
   var queued = List<Span>(), blocked = List<Span>()
@@ -75,34 +82,36 @@ pub fn measure(build: Build) -> Activity {
     queued.push(Span { start: ready, end: step.start })
   }
 
-  running = running_by_worker(build.steps)
-  var busy = List<Span>(), by_worker = Map<Text, Level>()
-  for worker, spans in running {
-    invariant every name, _ in running { by_worker.has(name) == not _rest.has(name) }
-    invariant every name, _ in by_worker { running.has(name) }
-    invariant every name, level in by_worker {
-      every now: Time { level.at(now) == Int(is_busy(build.steps, name, now)) }
-    }
-
-    invariant every now: Time {
-      busy.count(span => span.covers(now))
-        == by_worker.keys().count(name => is_busy(build.steps, name, now))
-    }
-
-    apart = Level.of(spans).spans()
-    prove every now: Time {
-      apart.count(span => span.covers(now)) == Int(is_busy(build.steps, worker, now))
-    }
-
-    by_worker[worker] = Level.of(apart)
-    busy.extend(apart)
+  busy_times = BusyTimes(build)
+  span_in_use = in_use_by_worker(build.steps)
+  var busy = List<Span>(), in_use = List<Span>()
+  for worker, level in busy_times.by_worker {
+    busy.extend(level.spans())
+    in_use.push(span_in_use[worker])
   }
 
   Activity {
+    busy_times,
     busy_workers: Level.of(busy),
+    workers_in_use: Level.of(in_use),
     queued_steps: Level.of(queued),
     blocked_steps: Level.of(blocked),
-    by_worker,
+  }
+}
+
+// The most in use is the highest count of workers, and no count of busy ones is off that scale.
+pub proof fn most_in_use_is_exact(build: Build) {
+  claim if measure(build) returns load and load.workers_in_use.peak() returns most {
+    workers = load.busy_times.by_worker.keys()
+    (every now: Time {
+      workers.count(worker => is_in_use(build.steps, worker, now)) <= most
+    })
+      and (any now: Time {
+        workers.count(worker => is_in_use(build.steps, worker, now)) == most
+      })
+      and every now: Time {
+        workers.count(worker => is_busy(build.steps, worker, now)) <= most
+      }
   }
 }
 
@@ -112,30 +121,6 @@ pub fn most_running(build: Build) -> Int {
   claim any now: Time { build.steps.count(step => is_running(step, now)) == result }
 
   Level.of(build.steps.map(step => Span { start: step.start, end: step.end })).peak()
-}
-
-// From the worker's first start until just before its last end.
-spec fn is_in_use(steps: [Step], worker: Text, now: Int) -> Bool {
-  (any step in steps { step.worker == worker and step.start <= now })
-    and any step in steps { step.worker == worker and now < step.end }
-}
-
-// Returns the most workers that are in use in any one millisecond.
-pub fn most_in_use(build: Build) -> Int { Level.of(in_use_by_worker(build.steps).values()).peak() }
-
-// The most in use is the highest count of workers, and no count of busy ones is off that scale.
-pub proof fn most_in_use_is_exact(build: Build) {
-  claim if most_in_use(build) returns most and in_use_by_worker(build.steps) returns spans {
-    (every now: Time {
-      spans.keys().count(worker => is_in_use(build.steps, worker, now)) <= most
-    })
-      and (any now: Time {
-        spans.keys().count(worker => is_in_use(build.steps, worker, now)) == most
-      })
-      and every now: Time {
-        spans.keys().count(worker => is_busy(build.steps, worker, now)) <= most
-      }
-  }
 }
 
 fn in_use_by_worker(steps: [Step]) -> Map<Text, Span> {
@@ -160,6 +145,37 @@ fn in_use_by_worker(steps: [Step]) -> Map<Text, Span> {
   }
 
   in_use
+}
+
+// There's a level for each of the steps' workers, and for no other.
+spec fn BusyTimes.are_of(self, steps: [Step]) -> Bool {
+  (every step in steps { @by_worker.has(step.worker) }) and every worker, level in @by_worker {
+    (any step in steps { step.worker == worker })
+      and every now: Time { level.at(now) == Int(is_busy(steps, worker, now)) }
+  }
+}
+
+pub fn BusyTimes.new(build: Build) -> BusyTimes {
+  claim result.are_of(build.steps)
+
+  running = running_by_worker(build.steps)
+  var by_worker = Map<Text, Level>()
+  for worker, spans in running {
+    invariant every name, _ in running { by_worker.has(name) == not _rest.has(name) }
+    invariant every name, _ in by_worker { running.has(name) }
+    invariant every name, level in by_worker {
+      every now: Time { level.at(now) == Int(is_busy(build.steps, name, now)) }
+    }
+
+    apart = Level.of(spans).spans()
+    prove every now: Time {
+      apart.count(span => span.covers(now)) == Int(is_busy(build.steps, worker, now))
+    }
+
+    by_worker[worker] = Level.of(apart)
+  }
+
+  BusyTimes { by_worker }
 }
 
 fn running_by_worker(steps: [Step]) -> Map<Text, List<Span>> {
@@ -194,14 +210,14 @@ fn running_by_worker(steps: [Step]) -> Map<Text, List<Span>> {
 }
 
 // Returns for how long the worker was running something.
-pub fn Activity.busy_ms(self, build: Build, worker: Str) -> Int {
+pub fn BusyTimes.busy_ms(self, build: Build, worker: Str) -> Int {
   Int(@by_worker[worker].total(build.start, build.finish))
 }
 
 // Busy time is just the milliseconds when the worker was running something.
 pub proof fn busy_time_is_exact(build: Build, worker: Text) {
-  claim if measure(build) returns load {
-    if load.busy_ms(build, worker) returns busy {
+  claim if BusyTimes(build) returns busy_times {
+    if busy_times.busy_ms(build, worker) returns busy {
       busy == range_list(build.start, build.finish).count(now => is_busy(build.steps, worker, now))
     }
   }
@@ -209,7 +225,7 @@ pub proof fn busy_time_is_exact(build: Build, worker: Text) {
 
 // Returns how much of a link's time in the queue its worker spent doing nothing. A throwaway
 // worker may not have existed yet, so this doesn't show that any was spare.
-pub fn Activity.idle_while_queued(self, build: Build, link: Link) -> Int {
+pub fn BusyTimes.idle_while_queued(self, build: Build, link: Link) -> Int {
   link.queued() - Int(@by_worker[build.steps[link.step].worker].total(link.ready, link.start))
 }
 
@@ -218,8 +234,8 @@ pub proof fn idle_time_is_exact(build: Build, link: Link) {
   require link.step < build.steps.size
 
   spec worker = build.steps[link.step].worker
-  claim if measure(build) returns load {
-    if load.idle_while_queued(build, link) returns idle {
+  claim if BusyTimes(build) returns busy_times {
+    if busy_times.idle_while_queued(build, link) returns idle {
       idle == range_list(link.ready, link.start).count(now => not is_busy(build.steps, worker, now))
     }
   }

@@ -33,7 +33,7 @@ test "the counts match a census of each millisecond" (sketches: Sketches) {
 
 test "idle time matches a census of each millisecond in the queue" (sketches: Sketches) {
   build = build_of(sketches, allow_bad_data: true)
-  activity = measure(build)
+  busy_times = BusyTimes(build)
 
   // These are every step's whole time in the queue, and then the parts that the chain counts.
   uncut = List.filled_by(build.steps.size, id => {
@@ -54,6 +54,6 @@ test "idle time matches a census of each millisecond in the queue" (sketches: Sk
       if not is_busy { idle += 1 }
     }
 
-    expect activity.idle_while_queued(build, link) == idle
+    expect busy_times.idle_while_queued(build, link) == idle
   }
 }

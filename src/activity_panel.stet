@@ -23,7 +23,7 @@ pub fn draw(edit picture: Canvas, build: Build, load: Activity) {
     class: "busy",
     name: "busy workers",
     level: load.busy_workers,
-    scale: activity.most_in_use(build),
+    scale: load.workers_in_use.peak(),
     direction: :up,
   })
 

@@ -24,16 +24,16 @@ pub fn svg(build: Build, width: Width, lane_limit: LaneLimit? = none) -> Text {
   links = chain.find(build)
   load = activity.measure(build)
   var layout = lanes.lay_out(build)
-  if lane_limit is some(limit) { layout.keep_busiest(limit, build, links, load) }
+  if lane_limit is some(limit) { layout.keep_busiest(limit, build, links, load.busy_times) }
 
   // Workers with no lane count too, so that a limit on the lanes doesn't move the plots.
-  names = links.map(link => build.steps[link.step].name) + load.by_worker.keys()
+  names = links.map(link => build.steps[link.step].name) + load.busy_times.by_worker.keys()
   var picture = Canvas(build, width, names)
-  draw_summary(edit picture, build, links, load.by_worker.size)
+  draw_summary(edit picture, build, links, load.busy_times.by_worker.size)
   draw_bad_data(edit picture, build)
   draw_legend(edit picture, has_shared_lane: layout.shared_lane is not none)
   chain_panel.draw(edit picture, build, links)
-  worker_panel.draw(edit picture, build, links, load, layout)
+  worker_panel.draw(edit picture, build, links, load.busy_times, layout)
   activity_panel.draw(edit picture, build, load)
   chain_panel.draw_other_steps(edit picture, build, links)
   picture.svg()

@@ -1,5 +1,5 @@
 // Lays the steps out by worker.
-import ./activity { Activity }
+import ./activity { BusyTimes }
 import ./build { Build, Step, StepId, Time }
 import ./chain { Link }
 
@@ -78,7 +78,7 @@ pub fn Layout.keep_busiest(
   limit: LaneLimit,
   build: Build,
   links: [Link],
-  load: Activity,
+  busy_times: BusyTimes,
 ) {
   require @shared_lane is none
 
@@ -100,19 +100,21 @@ pub fn Layout.keep_busiest(
   claim every kept in @lanes {
     every other in old @lanes {
       @lanes.any(lane => lane.worker == other.worker)
-        or load.busy_ms(build, other.worker) <= load.busy_ms(build, kept.worker)
+        or busy_times.busy_ms(build, other.worker) <= busy_times.busy_ms(build, kept.worker)
     }
   }
 
   if @lanes.size <= limit { return }
 
-  busy_ms = @lanes.map(lane => load.busy_ms(build, lane.worker))
+  busy_ms = @lanes.map(lane => busy_times.busy_ms(build, lane.worker))
   busiest = pick_busiest(busy_ms, limit)
   var row_of = copy @row_of
   lanes = move_up(edit row_of, busiest.map(at => @lanes[at]))
   prove every at, lane in lanes { lane.worker == @lanes[busiest[at]].worker }
   prove every at in busiest { lanes.any(lane => lane.worker == @lanes[at].worker) }
-  prove every at, lane in lanes { load.busy_ms(build, lane.worker) == busy_ms[busiest[at]] }
+  prove every at, lane in lanes {
+    busy_times.busy_ms(build, lane.worker) == busy_ms[busiest[at]]
+  }
 
   shared_lane =
     make_shared_lane(edit row_of, build, links, lanes, worker_count: @lanes.size - limit)

@@ -59,7 +59,7 @@ test "a step goes in the first of its worker's rows that's free" (sketches: Sket
 
 fn busiest_of(build: Build, limit: LaneLimit) -> Layout {
   var layout = lay_out(build)
-  layout.keep_busiest(limit, build, chain.find(build), activity.measure(build))
+  layout.keep_busiest(limit, build, chain.find(build), BusyTimes(build))
   layout
 }
 

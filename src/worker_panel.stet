@@ -1,5 +1,5 @@
 // Draws every step in its worker's lane, with the chain on top.
-import ./activity { Activity }
+import ./activity { BusyTimes }
 import ./bars { Bar }
 import ./build { Build }
 import ./canvas { Canvas, Strip }
@@ -11,11 +11,17 @@ const row_height = 24
 const bar_height = 15
 const queue_height = 4
 
-pub fn draw(edit picture: Canvas, build: Build, links: [Link], load: Activity, layout: Layout) {
+pub fn draw(
+  edit picture: Canvas,
+  build: Build,
+  links: [Link],
+  busy_times: BusyTimes,
+  layout: Layout,
+) {
   picture.heading("Steps by worker")
   picture.axis()
   area = picture.next_strip(layout.row_count * row_height)
-  draw_lanes(edit picture, build, load, layout, area)
+  draw_lanes(edit picture, build, busy_times, layout, area)
   picture.grid(area)
   draw_handovers(edit picture, links, layout.row_of, area)
 
@@ -65,10 +71,16 @@ fn queue_strip(area: Strip, row: Int) -> Strip {
   Strip { top: bar_strip(area, row).top + bar_height + 1, height: queue_height }
 }
 
-fn draw_lanes(edit picture: Canvas, build: Build, load: Activity, layout: Layout, area: Strip) {
+fn draw_lanes(
+  edit picture: Canvas,
+  build: Build,
+  busy_times: BusyTimes,
+  layout: Layout,
+  area: Strip,
+) {
   for index, lane in layout.lanes {
     strip = lane_strip(area, lane.first_row, lane.row_count)
-    busy = wording.percentage(load.busy_ms(build, lane.worker), build.length())
+    busy = wording.percentage(busy_times.busy_ms(build, lane.worker), build.length())
     note = "{lane.steps.size.with_noun("step", "steps")}, {busy} busy"
     draw_lane(edit picture, index, strip, lane.worker, note)
   }

@@ -246,7 +246,7 @@ test "with a shared lane, each step shows in its row, in red if it's on the chai
   (picture, painted) = (panel(svg, "Steps by worker"), paint.patches(svg, "Steps by worker"))
   links = chain.find(build)
   var layout = lanes.lay_out(build)
-  layout.keep_busiest(limit, build, links, activity.measure(build))
+  layout.keep_busiest(limit, build, links, BusyTimes(build))
 
   (on_chain, others) = (drawn(picture, "chain-step"), drawn(picture, "step"))
   merged = drawn(picture, "merged").sum(bar => bar.tip.cut(' ').0.to_int() else panic("no count"))
@@ -330,7 +330,7 @@ test "a lane that's kept has the same bars as before" (sketches: Sketches, has_t
   (full, short) = (lanes_of(build), panel(short_chart(build, 2), "Steps by worker"))
   before = lanes.lay_out(build)
   var after = copy before
-  after.keep_busiest(2, build, chain.find(build), activity.measure(build))
+  after.keep_busiest(2, build, chain.find(build), BusyTimes(build))
   for id in after.lanes.flat_map(lane => lane.steps) {
     expect bars_in_row(short, after.row_of[id]) == bars_in_row(full, before.row_of[id])
   }
