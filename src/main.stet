@@ -1,4 +1,4 @@
-// The command line, and all that touches files or streams.
+// The command line, the output and the exit codes. Only this and log_input touch files or streams.
 import cli
 import io
 import system
@@ -8,6 +8,7 @@ import ./canvas
 import ./chain_report
 import ./chart
 import ./lanes
+import ./log_input { LogInput }
 import ./replay { Changes, Replay }
 import ./replay_report
 import ./sample
@@ -58,32 +59,19 @@ const exit_output_lost: u8 = 3
 
 data Failure { exit_code: u8, message: Text }
 
-// Refuses a log that saving to `out` would overwrite.
-fn read_build(log: cli.FileOrDash, out: Path? = none) -> Build {
-  (contents, source) = read_log(log) catch e { fail refused("{e}") }
-  build = build_log.parse(contents) catch e { fail refused(e.message) }
-  path = out else return build
-  is_streamed = log.path() is none or source?.kind != :file
-  is_at_risk = holds_log(path, source, contents, is_streamed) catch e { fail output_lost(e) }
+fn read_log(name: cli.FileOrDash) -> LogInput {
+  log_input.read(name) catch e { fail refused("{e}") }
+}
+
+fn parse_log(input: LogInput) -> Build {
+  build_log.parse(input.contents) catch e { fail refused(e.message) }
+}
+
+// This takes the input so that a large log's bytes are freed before the work begins.
+fn refuse_to_overwrite(take input: LogInput, out: Path?) {
+  path = out else return
+  is_at_risk = input.would_be_overwritten_by(path) catch e { fail output_lost(e) }
   if is_at_risk { fail refused("--out would overwrite the log") }
-  build
-}
-
-// Also returns which file the log came from, if that can be told.
-fn read_log(log: cli.FileOrDash) -> (List<u8>, io.Stat?) {
-  if log.path() is some(path) { return (io.reader(path).read_all(), io.stat(path)) }
-  redirected = io.open_stdin() else return (io.read_stdin(), none)
-  (redirected.read_all(), redirected.stat())
-}
-
-// Standard input or a pipe can hide which file the log came from, and a script may have read that
-// file's first lines. So if the log was streamed, any file that ends with it counts.
-fn holds_log(out: Path, source: io.Stat?, contents: [u8], is_streamed: Bool) -> Bool {
-  existing = io.stat(out) else return false
-  if source is some(log) and existing.is_same_file(log) { return true }
-  if not is_streamed or existing.kind != :file or existing.size < contents.size { return false }
-  io.open(out).read_exact(existing.size - contents.size, contents.size) is some(ending)
-    and ending == contents
 }
 
 fn refused(message: Str) -> Failure { Failure { exit_code: exit_refused, message } }
@@ -142,18 +130,22 @@ fn replay_or_refuse(build: Build, changes: Changes) -> Replay {
 fn run(command: Command) -> u8 {
   match command {
     :chart(log, options) => {
-      build = read_build(log, options.out?.path())
+      input = read_log(log)
+      build = parse_log(input)
+      refuse_to_overwrite(input, options.out?.path())
       write(chart.svg(build, options.width, options.lanes), options.out?.path())
       flag_bad_data(build)
     }
     :chain(log) => {
-      build = read_build(log)
+      build = parse_log(read_log(log))
       write(chain_report.text(build))
       flag_bad_data(build)
     }
     :replay(log, options) => {
       changes = read_changes(options)
-      build = read_build(log, options.out?.path())
+      input = read_log(log)
+      build = parse_log(input)
+      refuse_to_overwrite(input, options.out?.path())
       asked = replay_or_refuse(build, changes)
       unchanged = replay_or_refuse(build, Changes {})
       if options.out is some(out) { write(replay_report.log(build, asked.schedule), out.path()) }
