@@ -3,7 +3,7 @@ part proofs/bars
 
 import ./build { Build, StepId, Time }
 import ./canvas { TimeScale }
-import ./chain { Link }
+import ./traced { Traced }
 
 // A step is tiny if it's narrower than this.
 pub const tiny_pixels = 4
@@ -14,16 +14,11 @@ spec fn is_narrower(ms: Int, pixels: Int, scale: TimeScale) -> Bool {
   ms * scale.pixels < pixels * scale.ms
 }
 
-spec fn may_merge(
-  build: Build,
-  links: [Link],
-  scale: TimeScale,
-  is_shared: Bool,
-  id: StepId,
-) -> Bool {
+spec fn may_merge(traced: Traced, scale: TimeScale, in_merging_row: Bool, id: StepId) -> Bool {
+  build = traced.build
   id < build.steps.size
-    and (is_shared or is_narrower(build.steps[id].end - build.steps[id].start, 4, scale))
-    and not links.any(link => link.step == id)
+    and (in_merging_row or is_narrower(build.steps[id].end - build.steps[id].start, 4, scale))
+    and not traced.links.any(link => link.step == id)
     and not build.is_flagged(id)
 }
 
@@ -37,26 +32,26 @@ spec fn is_in_place(build: Build, row_of: [Size], bar: Bar) -> Bool {
 }
 
 // Merges each run of tiny steps in a row, and gives every other step a bar of its own.
-// `shared_row` is the shared lane's row for steps that are neither on the chain nor flagged. Those
+// `merging_row` is the shared lane's row for steps that are neither on the chain nor flagged. Those
 // can overlap, and merge whatever their length.
 pub fn arrange(
-  build: Build,
-  links: [Link],
+  traced: Traced,
   row_of: [Size],
   scale: TimeScale,
-  shared_row: Size? = none,
+  merging_row: Size? = none,
 ) -> List<Bar> {
-  require every link in links { shared_row is none or row_of.get(link.step) != shared_row }
-  require every id in 0..build.steps.size {
-    if row_of[id] == shared_row { not build.is_flagged(id) }
+  require every id, kind in traced.kind_of {
+    if row_of[id] == merging_row { kind == :rest }
   }
+
+  spec build = traced.build
 
   // Every step is in exactly one bar.
   claim is_permutation(result.flat_map(bar => bar.steps), range_list(0, build.steps.size))
 
   // A step on the chain, or one with bad data, is alone in its bar.
   claim every bar in result {
-    every link in links {
+    every link in traced.links {
       if bar.steps.has(link.step) { bar.steps.size == 1 }
     }
   }
@@ -69,17 +64,17 @@ pub fn arrange(
 
   claim every bar in result { is_in_place(build, row_of, bar) }
 
-  // Outside the shared row, only tiny steps are merged. Neighbors that may merge are only left a
+  // Outside the merging row, only tiny steps are merged. Neighbors that may merge are only left a
   // pixel or more apart.
   claim every bar in result {
     bar.steps.size == 1
-      or every id in bar.steps { may_merge(build, links, scale, bar.row == shared_row, id) }
+      or every id in bar.steps { may_merge(traced, scale, bar.row == merging_row, id) }
   }
 
   claim every at in 1..result.size {
     if result[at - 1].row == result[at].row
-        and may_merge(build, links, scale, result[at].row == shared_row, result[at - 1].steps[0])
-        and may_merge(build, links, scale, result[at].row == shared_row, result[at].steps[0]) {
+        and may_merge(traced, scale, result[at].row == merging_row, result[at - 1].steps[0])
+        and may_merge(traced, scale, result[at].row == merging_row, result[at].steps[0]) {
       not is_narrower(result[at].start - result[at - 1].end, 1, scale)
     }
   }
@@ -102,29 +97,29 @@ pub fn arrange(
     every id in bar.steps { bar.start <= build.steps[id].start }
   }
 
-  // In the shared row, steps are only in different bars if those are a pixel apart.
+  // In the merging row, steps are only in different bars if those are a pixel apart.
   claim every at, later in result {
     every earlier in result[..at] {
-      if earlier.row == shared_row and later.row == shared_row {
+      if earlier.row == merging_row and later.row == merging_row {
         not is_narrower(later.start - earlier.end, 1, scale)
       }
     }
   }
 
-  on_chain = Set.of(links.map(link => link.step))
-  can_merge = List.filled_by(build.steps.size, id => {
-    is_tiny = build.steps[id].end - build.steps[id].start < scale.ms_to_fill(tiny_pixels)
-    (is_tiny or row_of[id] == shared_row) and not on_chain.has(id) and not build.is_flagged(id)
+  steps = traced.build.steps
+  can_merge = List.filled_by(steps.size, id => {
+    is_tiny = steps[id].end - steps[id].start < scale.ms_to_fill(tiny_pixels)
+    (is_tiny or row_of[id] == merging_row) and traced.kind_of[id] == :rest
   })
 
-  var order: List<StepId> = List.filled_by(build.steps.size, id => id)
-  order.sort_by(id => (row_of[id], build.steps[id].start, build.steps[id].end))
+  var order: List<StepId> = List.filled_by(steps.size, id => id)
+  order.sort_by(id => (row_of[id], steps[id].start, steps[id].end))
 
-  bars = merge(build, order, row_of, can_merge, scale.ms_to_fill(1))
+  bars = merge(traced.build, order, row_of, can_merge, scale.ms_to_fill(1))
   spec keys = sort_keys(build, row_of)
   prove are_sorted(order, keys)
   proof bars_keep_order(bars, keys)
-  proof shared_bars_are_apart(build, bars, row_of, can_merge, shared_row, scale.ms_to_fill(1))
+  proof merging_row_is_apart(build, bars, row_of, can_merge, merging_row, scale.ms_to_fill(1))
   bars
 }
 

@@ -5,8 +5,7 @@ import ./made_up { Brief, Few, Sketches, build_from, build_of }
 // At 10 ms a pixel, lists the bars, with + between merged steps.
 fn bars_of(rows: [Str]) -> Text {
   build = build_from(rows)
-  bars =
-    arrange(build, chain.find(build), lanes.lay_out(build).row_of, TimeScale { ms: 10, pixels: 1 })
+  bars = arrange(Traced(build), lanes.lay_out(build).row_of, TimeScale { ms: 10, pixels: 1 })
   bars.map(bar => bar.steps.map(id => build.steps[id].name).join("+")).join(" ")
 }
 
@@ -34,7 +33,7 @@ test "a tiny step with bad data isn't merged" {
 test "a bar is in its steps' row, and spans just them" (sketches: Sketches, scale: Brief) {
   build = build_of(sketches, allow_bad_data: true)
   row_of = lanes.lay_out(build).row_of
-  for bar in arrange(build, chain.find(build), row_of, TimeScale { ms: scale + 1, pixels: 1 }) {
+  for bar in arrange(Traced(build), row_of, TimeScale { ms: scale + 1, pixels: 1 }) {
     expect bar.steps.all(id => row_of[id] == bar.row)
     expect bar.steps.map(id => build.steps[id].start).min() == bar.start
     expect bar.steps.map(id => build.steps[id].end).max() == bar.end
@@ -51,7 +50,7 @@ fn shared_bars(build: Build, ms_per_pixel: Int) -> List<Bar> {
   })
 
   scale = TimeScale { ms: ms_per_pixel, pixels: 1 }
-  arrange(build, links, row_of, scale, shared_row: 2).filter(bar => bar.row > 0)
+  arrange(Traced(build), row_of, scale, merging_row: 2).filter(bar => bar.row > 0)
 }
 
 // At 10 ms a pixel, lists the shared lane's bars, each with its times.

@@ -1,11 +1,12 @@
 // Puts the chart together.
 import ./activity
 import ./activity_panel
-import ./build { Build }
+import ./build { Build, StepId }
 import ./canvas { Canvas, Strip, Width }
 import ./chain { Link, Totals }
 import ./chain_panel
 import ./lanes { LaneLimit }
+import ./traced { Traced }
 import ./wording
 import ./worker_panel
 
@@ -21,19 +22,20 @@ table Key | meaning: Str {
 }
 
 pub fn svg(build: Build, width: Width, lane_limit: LaneLimit? = none) -> Text {
-  links = chain.find(build)
+  traced = Traced(build)
+  links = traced.links
   load = activity.measure(build)
   var layout = lanes.lay_out(build)
-  if lane_limit is some(limit) { layout.keep_busiest(limit, build, links, load.busy_times) }
+  if lane_limit is some(limit) { layout.keep_busiest(limit, traced, load.busy_times) }
 
   // Workers with no lane count too, so that a limit on the lanes doesn't move the plots.
   names = links.map(link => build.steps[link.step].name) + load.busy_times.by_worker.keys()
   var picture = Canvas(build, width, names)
   draw_summary(edit picture, build, links, load.busy_times.by_worker.size)
-  draw_bad_data(edit picture, build)
+  draw_bad_data(edit picture, build, traced.flagged)
   draw_legend(edit picture, has_shared_lane: layout.shared_lane is not none)
   chain_panel.draw(edit picture, build, links)
-  worker_panel.draw(edit picture, build, links, load.busy_times, layout)
+  worker_panel.draw(edit picture, traced, load.busy_times, layout)
   activity_panel.draw(edit picture, build, load)
   chain_panel.draw_other_steps(edit picture, build, links)
   picture.svg()
@@ -56,8 +58,7 @@ fn draw_summary(edit picture: Canvas, build: Build, links: [Link], worker_count:
 }
 
 // This goes above the panels, since it says how far to trust them.
-fn draw_bad_data(edit picture: Canvas, build: Build) {
-  flagged = List.filled_by(build.steps.size, id => id).filter(id => build.is_flagged(id))
+fn draw_bad_data(edit picture: Canvas, build: Build, flagged: [StepId]) {
   if flagged.is_empty() { return }
 
   warnings = flagged.flat_map(id => wording.early_starts(build, id))

@@ -1,7 +1,7 @@
 // Lays the steps out by worker.
 import ./activity { BusyTimes }
 import ./build { Build, Step, StepId, Time }
-import ./chain { Link }
+import ./traced { Kind, Traced, rank_of }
 
 // How many workers may have a lane of their own.
 pub type LaneLimit = Int where 1 <= it <= 1_000_000
@@ -9,17 +9,17 @@ pub type LaneLimit = Int where 1 <= it <= 1_000_000
 // A worker gets more than one row only if it ran steps side by side.
 pub data Lane { worker: Text, first_row: Size, row_count: Size, steps: List<StepId> }
 
-// The shared lane's rows are in this order. A step on the chain may be flagged too.
-pub type Kind = on_chain | flagged | rest
-
 // A lane below the others, for all the workers that have none of their own. It has a row for each
 // kind of step that it holds.
 pub data SharedLane { first_row: Size, rows: List<Kind>, worker_count: Size, steps: List<StepId> }
 
-pub fn SharedLane.row_for(self, kind: Kind) -> Size? { @first_row + try @rows.find(kind) }
+fn SharedLane.row_for(self, kind: Kind) -> Size? { @first_row + try @rows.find(kind) }
 
 // `row_of` has each step's row, counting from the top of the first lane.
 pub data Layout { lanes: List<Lane>, row_of: List<Size>, row_count: Size, shared_lane: SharedLane? }
+
+// Returns the shared lane's row for steps that are neither on the chain nor flagged.
+pub fn Layout.merging_row(self) -> Size? { @shared_lane?.row_for(:rest) }
 
 pub fn lay_out(build: Build) -> Layout {
   var by_worker = Map<Text, List<StepId>>()
@@ -46,40 +46,30 @@ pub fn lay_out(build: Build) -> Layout {
   layout
 }
 
-// 0 for a step on the chain, 1 for another flagged one, and 2 for the rest.
-spec fn rank_of(build: Build, links: [Link], id: StepId) -> Int {
-  if links.any(link => link.step == id) { return 0 }
-  if id < build.steps.size and build.is_flagged(id) { 1 } else { 2 }
-}
-
 // The lane has each step that's in none of the others. Steps of one kind are in one of its rows,
 // and the kinds are in order, so that no step can cover one of another kind.
 spec fn keeps_kinds_apart(
-  build: Build,
-  links: [Link],
+  traced: Traced,
   others: [Lane],
   lane: SharedLane,
   row_of: [Size],
 ) -> Bool {
-  (every id in 0..build.steps.size { lane.steps.has(id) != others.any(own => own.steps.has(id)) })
+  (every id in 0..traced.build.steps.size {
+    lane.steps.has(id) != others.any(own => own.steps.has(id))
+  })
     and (every id in lane.steps {
       id < row_of.size and lane.first_row <= row_of[id] < lane.first_row + lane.rows.size
     })
     and every a in lane.steps {
       every b in lane.steps {
-        (row_of[a] < row_of[b]) == (rank_of(build, links, a) < rank_of(build, links, b))
+        (row_of[a] < row_of[b])
+          == (rank_of(traced.build, traced.links, a) < rank_of(traced.build, traced.links, b))
       }
     }
 }
 
 // Leaves the busiest workers their lanes, and moves the others' steps to a shared one.
-pub fn Layout.keep_busiest(
-  edit self,
-  limit: LaneLimit,
-  build: Build,
-  links: [Link],
-  busy_times: BusyTimes,
-) {
+pub fn Layout.keep_busiest(edit self, limit: LaneLimit, traced: Traced, busy_times: BusyTimes) {
   require @shared_lane is none
 
   // There's at most one lane more than the limit, and it has the other workers, in the last rows.
@@ -94,30 +84,30 @@ pub fn Layout.keep_busiest(
       and lane.rows.size <= 3
   }
 
-  claim if @shared_lane is some(lane) { keeps_kinds_apart(build, links, @lanes, lane, @row_of) }
+  claim if @shared_lane is some(lane) { keeps_kinds_apart(traced, @lanes, lane, @row_of) }
 
   // No worker loses its lane to one that was less busy.
   claim every kept in @lanes {
     every other in old @lanes {
       @lanes.any(lane => lane.worker == other.worker)
-        or busy_times.busy_ms(build, other.worker) <= busy_times.busy_ms(build, kept.worker)
+        or busy_times.busy_ms(traced.build, other.worker)
+          <= busy_times.busy_ms(traced.build, kept.worker)
     }
   }
 
   if @lanes.size <= limit { return }
 
-  busy_ms = @lanes.map(lane => busy_times.busy_ms(build, lane.worker))
+  busy_ms = @lanes.map(lane => busy_times.busy_ms(traced.build, lane.worker))
   busiest = pick_busiest(busy_ms, limit)
   var row_of = copy @row_of
   lanes = move_up(edit row_of, busiest.map(at => @lanes[at]))
   prove every at, lane in lanes { lane.worker == @lanes[busiest[at]].worker }
   prove every at in busiest { lanes.any(lane => lane.worker == @lanes[at].worker) }
   prove every at, lane in lanes {
-    busy_times.busy_ms(build, lane.worker) == busy_ms[busiest[at]]
+    busy_times.busy_ms(traced.build, lane.worker) == busy_ms[busiest[at]]
   }
 
-  shared_lane =
-    make_shared_lane(edit row_of, build, links, lanes, worker_count: @lanes.size - limit)
+  shared_lane = make_shared_lane(edit row_of, traced, lanes, worker_count: @lanes.size - limit)
   row_count = shared_lane.first_row + shared_lane.rows.size
   self = Layout { lanes, row_of, row_count, shared_lane }
 }
@@ -139,12 +129,11 @@ fn move_up(edit row_of: [Size], kept: [Lane]) -> List<Lane> {
 // Moves each step that's in none of the kept lanes to its kind's row, in a lane below them.
 fn make_shared_lane(
   edit row_of: [Size],
-  build: Build,
-  links: [Link],
+  traced: Traced,
   kept: [Lane],
   worker_count: Size,
 ) -> SharedLane {
-  claim keeps_kinds_apart(build, links, kept, result, row_of)
+  claim keeps_kinds_apart(traced, kept, result, row_of)
   claim result.first_row == kept.sum(own => own.row_count) and result.rows.size <= 3
   claim result.worker_count == worker_count
 
@@ -155,32 +144,30 @@ fn make_shared_lane(
     placed.extend(own.steps)
   }
 
-  steps = List.filled_by(build.steps.size, id => StepId(id)).filter(id => not placed.has(id))
-  prove every id in 0..build.steps.size { steps.has(id) != placed.has(id) }
-
-  on_chain = Set.of(links.map(link => link.step))
-  kind_of: List<Kind> = List.filled_by(build.steps.size, id => {
-    if on_chain.has(id) { :on_chain } else if build.is_flagged(id) { :flagged } else { :rest }
-  })
+  steps = List.filled_by(traced.build.steps.size, id => StepId(id)).filter(id => not placed.has(id))
+  prove every id in 0..traced.build.steps.size { steps.has(id) != placed.has(id) }
 
   lane = SharedLane {
     first_row: kept.sum(own => own.row_count),
-    rows: Kind.all.filter(kind => steps.any(id => kind_of[id] == kind)),
+    rows: Kind.all.filter(kind => steps.any(id => traced.kind_of[id] == kind)),
     worker_count,
     steps,
   }
 
-  prove every id in lane.steps { Int(kind_of[id]) == rank_of(build, links, id) }
+  prove every id in lane.steps {
+    Int(traced.kind_of[id]) == rank_of(traced.build, traced.links, id)
+  }
+
   prove every later in 0..lane.rows.size {
     every earlier in 0..later { Int(lane.rows[earlier]) < Int(lane.rows[later]) }
   }
 
   for at, id in lane.steps {
     invariant every done in lane.steps[..at] {
-      done < row_of.size and lane.rows.get(row_of[done] - lane.first_row) == kind_of[done]
+      done < row_of.size and lane.rows.get(row_of[done] - lane.first_row) == traced.kind_of[done]
     }
 
-    row_of[id] = lane.row_for(kind_of[id]) else panic("each kind has a row")
+    row_of[id] = lane.row_for(traced.kind_of[id]) else panic("each kind has a row")
   }
 
   lane

@@ -1,3 +1,4 @@
+import ./chain
 import ./made_up { Few, Sketches, build_from, build_of, with_many_ties }
 
 test "workers are in order of name, with numbers by value" {
@@ -59,7 +60,7 @@ test "a step goes in the first of its worker's rows that's free" (sketches: Sket
 
 fn busiest_of(build: Build, limit: LaneLimit) -> Layout {
   var layout = lay_out(build)
-  layout.keep_busiest(limit, build, chain.find(build), BusyTimes(build))
+  layout.keep_busiest(limit, Traced(build), BusyTimes(build))
   layout
 }
 
@@ -130,7 +131,7 @@ test "the busiest keep their lanes, as if the others weren't there" (
 
   for id, step in build.steps {
     own_row = own_steps.find_where(own => own.name == step.name).map(at => alone.row_of[at])
-    shared_row = rows.find_where(row => row.1.has(id)).map(at => alone.row_count + at)
-    expect layout.row_of[id] == (own_row else shared_row)
+    row_if_shared = rows.find_where(row => row.1.has(id)).map(at => alone.row_count + at)
+    expect layout.row_of[id] == (own_row else row_if_shared)
   }
 }

@@ -5,19 +5,16 @@ import ./build { Build }
 import ./canvas { Canvas, Strip }
 import ./chain { Link }
 import ./lanes { Layout }
+import ./traced { Traced }
 import ./wording
 
 const row_height = 24
 const bar_height = 15
 const queue_height = 4
 
-pub fn draw(
-  edit picture: Canvas,
-  build: Build,
-  links: [Link],
-  busy_times: BusyTimes,
-  layout: Layout,
-) {
+pub fn draw(edit picture: Canvas, traced: Traced, busy_times: BusyTimes, layout: Layout) {
+  build = traced.build
+  links = traced.links
   picture.heading("Steps by worker")
   picture.axis()
   area = picture.next_strip(layout.row_count * row_height)
@@ -25,10 +22,9 @@ pub fn draw(
   picture.grid(area)
   draw_handovers(edit picture, links, layout.row_of, area)
 
-  on_chain = Map.of(links, link => (link.step, link))
-  shared_row = layout.shared_lane?.row_for(:rest)
-  all_bars = bars.arrange(build, links, layout.row_of, picture.time_scale(), shared_row)
-  off_chain = all_bars.filter(bar => not on_chain.has(bar.steps[0]))
+  link_of = Map.of(links, link => (link.step, link))
+  all_bars = bars.arrange(traced, layout.row_of, picture.time_scale(), layout.merging_row())
+  off_chain = all_bars.filter(bar => traced.kind_of[bar.steps[0]] != :on_chain)
   own_rows = layout.shared_lane?.first_row else layout.row_count
   for bar in off_chain.filter(bar => bar.row < own_rows) {
     draw_bar(edit picture, build, bar, bar_strip(area, bar.row), link: none)
@@ -46,15 +42,14 @@ pub fn draw(
   }
 
   // These come last, and the briefest last of all, so that no longer step can cover one.
-  chain_bars = all_bars.filter(bar => on_chain.has(bar.steps[0]))
+  chain_bars = all_bars.filter(bar => traced.kind_of[bar.steps[0]] == :on_chain)
   for bar in chain_bars.sorted_by(bar => bar.start - bar.end) {
-    draw_bar(edit picture, build, bar, bar_strip(area, bar.row), link: on_chain[bar.steps[0]])
+    draw_bar(edit picture, build, bar, bar_strip(area, bar.row), link: link_of[bar.steps[0]])
   }
 
-  for id, step in build.steps {
-    if not build.is_flagged(id) { continue }
+  for id in traced.flagged {
     top = bar_strip(area, layout.row_of[id]).top
-    picture.flag(picture.x(step.start), top + 4, wording.step_details(build, id))
+    picture.flag(picture.x(build.steps[id].start), top + 4, wording.step_details(build, id))
   }
 }
 

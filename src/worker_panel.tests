@@ -31,7 +31,7 @@ test "each bar is in its row, at its recorded time" (sketches: Sketches, has_tin
   build = lanes_build(sketches, has_tiny_steps)
   (picture, links) = (lanes_of(build), chain.find(build))
   scale = canvas.TimeScale { ms: max(build.length(), 1), pixels: 980 }
-  expected = bars.arrange(build, links, lanes.lay_out(build).row_of, scale)
+  expected = bars.arrange(Traced(build), lanes.lay_out(build).row_of, scale)
   expect ["merged", "chain-step", "step"].sum(class => drawn(picture, class).size) == expected.size
   for bar in expected {
     (first, last) = (build.steps[bar.steps[0]], build.steps[bar.steps[bar.steps.size - 1]])
@@ -246,7 +246,7 @@ test "with a shared lane, each step shows in its row, in red if it's on the chai
   (picture, painted) = (panel(svg, "Steps by worker"), paint.patches(svg, "Steps by worker"))
   links = chain.find(build)
   var layout = lanes.lay_out(build)
-  layout.keep_busiest(limit, build, links, BusyTimes(build))
+  layout.keep_busiest(limit, Traced(build), BusyTimes(build))
 
   (on_chain, others) = (drawn(picture, "chain-step"), drawn(picture, "step"))
   merged = drawn(picture, "merged").sum(bar => bar.tip.cut(' ').0.to_int() else panic("no count"))
@@ -330,7 +330,7 @@ test "a lane that's kept has the same bars as before" (sketches: Sketches, has_t
   (full, short) = (lanes_of(build), panel(short_chart(build, 2), "Steps by worker"))
   before = lanes.lay_out(build)
   var after = copy before
-  after.keep_busiest(2, build, chain.find(build), BusyTimes(build))
+  after.keep_busiest(2, Traced(build), BusyTimes(build))
   for id in after.lanes.flat_map(lane => lane.steps) {
     expect bars_in_row(short, after.row_of[id]) == bars_in_row(full, before.row_of[id])
   }

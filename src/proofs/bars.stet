@@ -34,19 +34,19 @@ proof fn bars_keep_order(bars: [Bar], keys: [(Int, Int)]) {
   if bars.size > 0 { bars_keep_order(bars[..bars.size - 1], keys) }
 }
 
-// The shared row's bars are side by side in the list, and each is apart from the next.
-proof fn shared_bars_are_apart(
+// The merging row's bars are side by side in the list, and each is apart from the next.
+proof fn merging_row_is_apart(
   build: Build,
   bars: [Bar],
   row_of: [Size],
   can_merge: [Bool],
-  shared_row: Size?,
+  merging_row: Size?,
   visible_gap: Int,
 ) {
   require every bar in bars { is_in_place(build, row_of, bar) }
   require are_apart(bars, can_merge, visible_gap)
   require every bar in bars {
-    if bar.row == shared_row { can_merge.get(bar.steps[0]) == true }
+    if bar.row == merging_row { can_merge.get(bar.steps[0]) == true }
   }
 
   spec keys = sort_keys(build, row_of)
@@ -59,7 +59,7 @@ proof fn shared_bars_are_apart(
 
   claim every later in 0..bars.size {
     every earlier in 0..later {
-      if bars[earlier].row == shared_row and bars[later].row == shared_row {
+      if bars[earlier].row == merging_row and bars[later].row == merging_row {
         bars[later].start - bars[earlier].end >= visible_gap
       }
     }
