@@ -21,6 +21,16 @@ pub data Layout { lanes: List<Lane>, row_of: List<Size>, row_count: Size, shared
 // Returns the shared lane's row for steps that are neither on the chain nor flagged.
 pub fn Layout.merging_row(self) -> Size? { @shared_lane?.row_for(:rest) }
 
+// Returns, for each step, whether it's in the shared lane.
+pub fn Layout.which_are_shared(self) -> List<Bool> {
+  var is_shared = List.filled(@row_of.size, false)
+  if @shared_lane is some(lane) {
+    for id in lane.steps { is_shared[id] = true }
+  }
+
+  is_shared
+}
+
 pub fn lay_out(build: Build) -> Layout {
   var by_worker = Map<Text, List<StepId>>()
   for id, step in build.steps { by_worker.get_or_insert(step.worker, []).push(id) }

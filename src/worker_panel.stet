@@ -2,7 +2,7 @@
 import ./activity { BusyTimes }
 import ./bars { Bar }
 import ./build { Build }
-import ./canvas { Canvas, Strip }
+import ./canvas { Canvas, Strip, TimeScale }
 import ./chain { Link }
 import ./lanes { Layout }
 import ./traced { Traced }
@@ -12,45 +12,49 @@ const row_height = 24
 const bar_height = 15
 const queue_height = 4
 
+// The bars that are painted together, each in the order that they're painted.
+data Layers { own_lanes: List<Bar> = [], shared_lane: List<Bar> = [], chain: List<Bar> = [] }
+
+// Which of those a bar is in.
+type Layer = own_lanes | shared_lane | chain(Link)
+
+// Each part is painted over those before it.
 pub fn draw(edit picture: Canvas, traced: Traced, busy_times: BusyTimes, layout: Layout) {
   build = traced.build
-  links = traced.links
+  layers = arrange_in_layers(traced, layout, picture.time_scale())
+
   picture.heading("Steps by worker")
   picture.axis()
   area = picture.next_strip(layout.row_count * row_height)
   draw_lanes(edit picture, build, busy_times, layout, area)
   picture.grid(area)
-  draw_handovers(edit picture, links, layout.row_of, area)
+  draw_handovers(edit picture, traced.links, layout.row_of, area)
+  for bar in layers.own_lanes { draw_bar(edit picture, build, bar, :own_lanes, area) }
+  for bar in layers.shared_lane { draw_bar(edit picture, build, bar, :shared_lane, area) }
+  draw_queueing(edit picture, traced, layout.row_of, area)
+  draw_chain_bars(edit picture, traced, layers.chain, area)
+  draw_flags(edit picture, traced, layout.row_of, area)
+}
 
-  link_of = Map.of(links, link => (link.step, link))
-  all_bars = bars.arrange(traced, layout.row_of, picture.time_scale(), layout.merging_row())
-  off_chain = all_bars.filter(bar => traced.kind_of[bar.steps[0]] != :on_chain)
-  own_rows = layout.shared_lane?.first_row else layout.row_count
-  for bar in off_chain.filter(bar => bar.row < own_rows) {
-    draw_bar(edit picture, build, bar, bar_strip(area, bar.row), link: none)
+fn arrange_in_layers(traced: Traced, layout: Layout, scale: TimeScale) -> Layers {
+  is_shared = layout.which_are_shared()
+  var layers = Layers {}
+  for bar in take bars.arrange(traced, layout.row_of, scale, layout.merging_row()) {
+    id = bar.steps[0]
+    if traced.kind_of[id] == :on_chain {
+      layers.chain.push(bar)
+    } else if is_shared[id] {
+      layers.shared_lane.push(bar)
+    } else {
+      layers.own_lanes.push(bar)
+    }
   }
 
-  // Flagged steps can overlap each other in the shared lane, so the briefest go on top.
-  shared_bars = off_chain.filter(bar => bar.row >= own_rows)
-  for bar in shared_bars.sorted_by(bar => bar.start - bar.end) {
-    draw_shared_bar(edit picture, build, bar, bar_strip(area, bar.row))
-  }
-
-  for link in links.filter(link => link.queued() > 0) {
-    strip = queue_strip(area, layout.row_of[link.step])
-    picture.span("queued", link.ready, link.start, strip, wording.link_details(build, link))
-  }
-
-  // These come last, and the briefest last of all, so that no longer step can cover one.
-  chain_bars = all_bars.filter(bar => traced.kind_of[bar.steps[0]] == :on_chain)
-  for bar in chain_bars.sorted_by(bar => bar.start - bar.end) {
-    draw_bar(edit picture, build, bar, bar_strip(area, bar.row), link: link_of[bar.steps[0]])
-  }
-
-  for id in traced.flagged {
-    top = bar_strip(area, layout.row_of[id]).top
-    picture.flag(picture.x(build.steps[id].start), top + 4, wording.step_details(build, id))
-  }
+  // Flagged steps can overlap in the shared lane, and a tiny step on the chain is widened over its
+  // neighbors. The briefest come last, so that no longer step can cover one.
+  layers.shared_lane.sort_by(bar => bar.start - bar.end)
+  layers.chain.sort_by(bar => bar.start - bar.end)
+  layers
 }
 
 fn lane_strip(area: Strip, first_row: Int, row_count: Int) -> Strip {
@@ -108,19 +112,37 @@ fn draw_handovers(edit picture: Canvas, links: [Link], row_of: [Size], area: Str
   }
 }
 
-// `link` is the bar's part of the chain, if it has one.
-fn draw_bar(edit picture: Canvas, build: Build, bar: Bar, strip: Strip, link: Link?) {
+fn draw_queueing(edit picture: Canvas, traced: Traced, row_of: [Size], area: Strip) {
+  for link in traced.links.filter(link => link.queued() > 0) {
+    strip = queue_strip(area, row_of[link.step])
+    picture.span("queued", link.ready, link.start, strip, wording.link_details(traced.build, link))
+  }
+}
+
+fn draw_chain_bars(edit picture: Canvas, traced: Traced, chain_bars: [Bar], area: Strip) {
+  link_of = Map.of(traced.links, link => (link.step, link))
+  for bar in chain_bars {
+    draw_bar(edit picture, traced.build, bar, :chain(link_of[bar.steps[0]]), area)
+  }
+}
+
+fn draw_flags(edit picture: Canvas, traced: Traced, row_of: [Size], area: Strip) {
+  build = traced.build
+  for id in traced.flagged {
+    top = bar_strip(area, row_of[id]).top
+    picture.flag(picture.x(build.steps[id].start), top + 4, wording.step_details(build, id))
+  }
+}
+
+fn draw_bar(edit picture: Canvas, build: Build, bar: Bar, layer: Layer, area: Strip) {
+  strip = bar_strip(area, bar.row)
   [id] = bar.steps else {
-    tips: List<Text> = [
-      "{bar.steps.size.with_commas()} tiny steps in {wording.duration(bar.end - bar.start)}",
-      "first: {build.steps[bar.steps[0]].name}",
-      "last: {build.steps[bar.steps[bar.steps.size - 1]].name}",
-    ]
-    return draw_merged(edit picture, bar, strip, tips)
+    tips = merged_details(build, bar, layer)
+    return picture.span("merged", bar.start, bar.end, strip, tips, min_width: 1.0)
   }
 
-  (class, min_width, name_class, tips) = if link is some(counted) {
-    ("chain-step", 3.0, "light", wording.link_details(build, counted))
+  (class, min_width, name_class, tips) = if layer is :chain(link) {
+    ("chain-step", 3.0, "light", wording.link_details(build, link))
   } else {
     ("step", 1.5, "", wording.step_details(build, id))
   }
@@ -129,12 +151,15 @@ fn draw_bar(edit picture: Canvas, build: Build, bar: Bar, strip: Strip, link: Li
   picture.span_name(name_class, bar.start, bar.end, strip, build.steps[id].name)
 }
 
-fn draw_shared_bar(edit picture: Canvas, build: Build, bar: Bar, strip: Strip) {
-  if bar.steps.size == 1 { return draw_bar(edit picture, build, bar, strip, link: none) }
-  tip = "{bar.steps.size.with_commas()} steps in {wording.duration(bar.end - bar.start)}"
-  draw_merged(edit picture, bar, strip, [tip])
-}
+// Returns the lines of a merged bar's tooltip. In the shared lane, its steps can be of any length
+// and can overlap, so none is called the first or the last.
+fn merged_details(build: Build, bar: Bar, layer: Layer) -> List<Text> {
+  (count, length) = (bar.steps.size.with_commas(), wording.duration(bar.end - bar.start))
+  if layer is :shared_lane { return ["{count} steps in {length}"] }
 
-fn draw_merged(edit picture: Canvas, bar: Bar, strip: Strip, tips: [Text]) {
-  picture.span("merged", bar.start, bar.end, strip, tips, min_width: 1.0)
+  [
+    "{count} tiny steps in {length}",
+    "first: {build.steps[bar.steps[0]].name}",
+    "last: {build.steps[bar.steps[bar.steps.size - 1]].name}",
+  ]
 }
