@@ -9,7 +9,7 @@ test "a handover isn't a peak, and neither is a step that takes no time" {
 
 test "a total can be larger than an Int" {
   rows = List.filled_by(5000, n => "s{n},w{n},-999999999999999,999999999999999,")
-  build = build_from(rows.map(row => row[..]))
+  build = build_from(rows)
   expect measure(build).busy_workers.total(build.start, build.finish) == i128(5000) * build.length()
 }
 

@@ -6,7 +6,7 @@ import ./made_up { Sketch, Sketches, build_from, build_of }
 import ./read_back { attribute, is_near, labels, panel, x_of }
 
 // Draws just this panel. Its first two plots meet at y = 104, and the third stands on y = 246.
-fn plots_of(rows: [Str]) -> Text {
+fn plots_of(rows: [Text]) -> Text {
   build = build_from(rows)
   var picture = Canvas(build, 1400)
   draw(edit picture, build, activity.measure(build))
@@ -28,8 +28,7 @@ test "a pixel shows the average of its milliseconds" {
 
 test "a step that queues alone can be seen beside a long queue" {
   rows = List.filled_by(639, n => "s{n},w,1000,1000,") + ["first,w,0,0,", "last,w,5000,9800,"]
-  expect plots_of(rows.map(row => row[..]))
-    .contains("d='M220 104H220V168H320V106H720V104H1200V104Z'")
+  expect plots_of(rows).contains("d='M220 104H220V168H320V106H720V104H1200V104Z'")
 }
 
 test "a build that took no time has empty plots" {
@@ -143,8 +142,7 @@ test "so they do if a pixel has many milliseconds, and one step is a small share
 
 test "thousands are written with commas" {
   rows = List.filled_by(1500, n => "s{n},w,1000,1000,") + ["first,w,0,0,", "last,w,0,1250,"]
-  expect labels(plots_of(rows.map(row => row[..])))[6..10]
-    == ["steps queued", "1,500", "peak 1,500", "average 1,200.0"]
+  expect labels(plots_of(rows))[6..10] == ["steps queued", "1,500", "peak 1,500", "average 1,200.0"]
 }
 
 test "the plots still count each worker that's in the shared lane" (sketches: Sketches) {

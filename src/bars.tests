@@ -3,7 +3,7 @@ import ./lanes
 import ./made_up { Brief, Few, Sketches, build_from, build_of }
 
 // At 10 ms a pixel, lists the bars, with + between merged steps.
-fn bars_of(rows: [Str]) -> Text {
+fn bars_of(rows: [Text]) -> Text {
   build = build_from(rows)
   bars = arrange(Traced(build), lanes.lay_out(build).row_of, TimeScale { ms: 10, pixels: 1 })
   bars.map(bar => bar.steps.map(id => build.steps[id].name).join("+")).join(" ")
@@ -54,7 +54,7 @@ fn shared_bars(build: Build, ms_per_pixel: Int) -> List<Bar> {
 }
 
 // At 10 ms a pixel, lists the shared lane's bars, each with its times.
-fn shared_bars_of(rows: [Str]) -> List<Text> {
+fn shared_bars_of(rows: [Text]) -> List<Text> {
   build = build_from(rows)
   shared_bars(build, 10).map(bar => {
     "{bar.steps.map(id => build.steps[id].name).join("+")} {bar.start}..{bar.end}"

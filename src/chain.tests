@@ -5,7 +5,7 @@ import ./plain_chain { all_ids, those_that_ended_last }
 import ./wording
 
 // Describes each link as its step's name, then the time that it queued + the time that it ran.
-fn chain_of(rows: [Str]) -> Text {
+fn chain_of(rows: [Text]) -> Text {
   build = build_from(rows)
   find(build)
     .map(link => "{build.steps[link.step].name} {link.queued()}+{link.running()}")
@@ -39,12 +39,16 @@ test "a prerequisite that ran wholly after the step counts nothing" {
 }
 
 test "a stamp that ends with a long compile doesn't turn it into queueing" {
-  rows = ["compile,w1,0,600000,", "stamp,w1,600000,600000,", "link,w1,600000,660000,compile;stamp"]
+  rows: List<Text> = [
+    "compile,w1,0,600000,", "stamp,w1,600000,600000,", "link,w1,600000,660000,compile;stamp",
+  ]
   expect chain_of(rows) == "compile 0+600000, link 0+60000"
 }
 
 test "a flagged step that's off the chain doesn't change it" {
-  rows = ["gen,w2,0,10,", "a,w2,10,30,gen", "b,w1,7,30,", "c,w3,30,60,a;b", "x,w4,7,8,a"]
+  rows: List<Text> = [
+    "gen,w2,0,10,", "a,w2,10,30,gen", "b,w1,7,30,", "c,w3,30,60,a;b", "x,w4,7,8,a",
+  ]
   expect chain_of(rows[..4]) == "gen 0+10, a 0+20, c 0+30"
   expect chain_of(rows) == "gen 0+10, a 0+20, c 0+30"
 }
@@ -92,7 +96,7 @@ test "a trail's queueing is exact even if it doesn't fit in 64 bits" {
 
   rows.push("rival,w,0,{late},")
   rows.push("link,w,{late},{max_time},s9999;rival")
-  expect chain_of(rows.map(row => row[..])) == "rival {max_time}+{late}, link 0+1"
+  expect chain_of(rows) == "rival {max_time}+{late}, link 0+1"
 }
 
 test "in good data, no way of breaking the ties gives less queueing" (sketches: Sketches) {

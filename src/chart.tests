@@ -90,7 +90,7 @@ test "a long chain lists its longest steps, and still adds up" {
     now += 1 + n
   }
 
-  build = build_from(rows.map(row => row[..]))
+  build = build_from(rows)
   table = chain_table(build)
   expect table[..20] == List.filled_by(20, at => copy ["s{at + 5}", "1", "{at + 5}"][..])
   expect table[20..] == [["5 other steps", "4", "10"], ["total 324 ms", "24", "300"]]
@@ -101,7 +101,7 @@ test "a tiny step that queued for minutes is among the longest" {
   var rows: List<Text> = ["s0,w,0,1000,"]
   for n in 1..25 { rows.push("s{n},w,{n * 1000},{n * 1000 + 1000},s{n - 1}") }
   rows.push("stamp,w,325000,325002,s24")
-  table = chain_table(build_from(rows.map(row => row[..])))
+  table = chain_table(build_from(rows))
   expect table[19..21] == [["stamp", "300,000", "2"], ["6 other steps", "0", "6,000"]]
 }
 
@@ -110,7 +110,7 @@ test "two tiny steps at the same spot on a long chain are both named" {
   for n in 1..20 { rows.push("s{n},w,{n * 60_000},{(n + 1) * 60_000},s{n - 1}") }
   rows.push("write stamp,w,1200000,1200005,s19")
   rows.push("touch done,w,1200005,1200010,write stamp")
-  texts = labels(svg(build_from(rows.map(row => row[..])), 1400))
+  texts = labels(svg(build_from(rows), 1400))
   expect texts.last_items(3) == ["The chain&#39;s other steps", "write stamp", "touch done"]
 }
 
@@ -223,13 +223,13 @@ test "bad data is named at the top, and marked where the step starts" {
 
 test "a flood of bad data is counted" {
   rows = List.filled_by(8, n => "s{n},w{n},{n},100,a") + ["a,w,0,50,"]
-  picture = svg(build_from(rows.map(row => row[..])), 1400)
+  picture = svg(build_from(rows), 1400)
   expect picture.contains(">Bad data: 8 steps started") and picture.contains(">and 3 more<")
 }
 
 test "the first five cases are named, even if they're all one step's" {
   rows = List.filled_by(6, n => "s{n},w{n},{n},{100 + n},") + ["b,w,90,200,s0;s1;s2;s3;s4;s5"]
-  picture = svg(build_from(rows.map(row => row[..])), 1400)
+  picture = svg(build_from(rows), 1400)
   expect picture.contains(">Bad data: 1 step started") and picture.contains(">and 1 more<")
   for n in 0..6 {
     sentence = "&quot;b&quot; started {10 + n}ms before its prerequisite &quot;s{n}&quot; ended"
@@ -485,5 +485,5 @@ test "so it does for a name that just fits or just doesn't, in the narrowest or 
     ["a,w,0,9,", "b,{name},0,1,"],  // a worker that may have no lane
   )
   lane_limit: LaneLimit? = if each(true, false) { 1 } else { none }
-  expect_room_fits_the_names(build_from(rows.map(row => row[..])), each(1000, 100_000), lane_limit)
+  expect_room_fits_the_names(build_from(rows), each(1000, 100_000), lane_limit)
 }

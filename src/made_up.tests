@@ -47,7 +47,7 @@ pub fn with_many_ties(take sketches: Sketches) -> Sketches {
 }
 
 // Reads rows of step,worker,start,end,needs.
-pub fn build_from(rows: [Str]) -> Build {
+pub fn build_from(rows: [Text]) -> Build {
   build_log.parse("step,worker,start,end,needs\n" + rows.join("\n")) catch e {
     panic("the test's log is unusable: {e.message}")
   }

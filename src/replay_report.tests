@@ -58,7 +58,7 @@ test "the order of the rows changes neither the figures nor the saved log" (
   seed: u64,
 ) {
   recorded = log_of(build_of(with_many_ties(sketches), allow_bad_data: true))
-  var rows = copy recorded.lines()[1..], rng = random.new(seed)
+  var rows = recorded.lines()[1..].map(row => copy row), rng = random.new(seed)
   rng.shuffle(edit rows)
   (in_order, shuffled) = (build_log.parse(recorded), build_from(rows))
   expect figures_for(shuffled, options.changes()) == figures_for(in_order, options.changes())

@@ -134,7 +134,7 @@ test "a crowd of tiny steps keeps its color, on the chain or flagged" {
     rows.push("early{n},w2,{n},{n + 1},link")
   }
 
-  build = build_from(rows.map(row => row[..]))
+  build = build_from(rows)
   (picture, painted) = (lanes_of(build), painted_lanes(build))
   expect color_at(painted, 230.0, top_of(picture, 0) + 10.0).is_strong_red()
   expect color_at(painted, 230.0, top_of(picture, 1) + 10.0).is_blue()
@@ -169,7 +169,7 @@ test "a chain that keeps changing workers doesn't paint the lanes between them r
     "s0,w1,0,1,", "lint,w2,0,900,", "docs,w3,500,900,", "link,w1,200,9800,s199",
   ]
   for n in 1..200 { rows.push("s{n},w{1 + n % 2 * 3},{n},{n + 1},s{n - 1}") }
-  build = build_from(rows.map(row => row[..]))
+  build = build_from(rows)
   (picture, painted) = (lanes_of(build), painted_lanes(build))
   expect color_at(painted, 230.0, top_of(picture, 1) + 10.0).is_blue()
   expect not color_at(painted, 230.0, top_of(picture, 2) + 10.0).is_strong_red()
