@@ -3,7 +3,7 @@ import ./build { Step }
 import ./chart
 import ./lanes
 import ./made_up { Sketch, Sketches, build_from, build_of }
-import ./read_back { attribute, is_near, labels, panel, x_of }
+import ./read_back { attribute, elements, is_near, labels, panel, x_of }
 
 // Draws just this panel. Its first two plots meet at y = 104, and the third stands on y = 246.
 fn plots_of(rows: [Text]) -> Text {
@@ -83,9 +83,7 @@ fn expect_plots_match_census(original: Build, slowdown: Int, lane_limit: lanes.L
   }))
 
   length = build.finish - build.start
-  plots = panel(chart.svg(build, 1400, lane_limit), "Busy workers")
-    .split_text("<rect class='band'")
-    .list()[1..]
+  plots = elements(panel(chart.svg(build, 1400, lane_limit), "Busy workers"), "<rect class='band'")
   expect plots.size == 3
   for at, counts in census(original) {
     (class, name) = [

@@ -1,5 +1,5 @@
 import ./made_up { build_from }
-import ./read_back { attribute, labels }
+import ./read_back { attribute, elements, labels }
 
 fn canvas_for(length: Int) -> Canvas { Canvas(build_from(["a,w,500,{500 + length},"]), 1400) }
 
@@ -24,7 +24,7 @@ test "the axis names each grid line, by its time from the build's start" {
   picture = canvas.svg()
   expect labels(picture) == List.filled_by(10, n => "{n}s")
   for (opening, name) in [("<text", "x"), ("<line", "x1"), ("<line", "x2")] {
-    expect picture.split_text(opening).list()[1..].map(element => attribute(element, name))
+    expect elements(picture, opening).map(element => attribute(element, name))
       == List.filled_by(10, n => F64(220 + 100 * n))
   }
 }

@@ -4,7 +4,7 @@ import ./build_log
 import ./chain_report
 import ./made_up { Brief, Few, Sketch, Sketches, build_from, build_of }
 import ./paint { color_of, style_of }
-import ./read_back { attribute, drawn, is_near, labels, panel, stands_for, x_of }
+import ./read_back { attribute, drawn, elements, flags, is_near, labels, panel, stands_for, x_of }
 import ./sample
 
 // At a width of 1400, this has a pixel for every 10 ms.
@@ -64,9 +64,9 @@ test "so it is in the sample, where most steps are merged" {
 
 // Returns the names and figures in the chain's panel, row by row.
 fn chain_table(build: Build) -> List<List<Text>> {
-  elements = panel(svg(build, 1400), "The chain").split_text("<text class='name").list()[1..]
+  texts = elements(panel(svg(build, 1400), "The chain"), "<text class='name")
   cells: List<Text> =
-    elements.map(element => "{element.cut('<').0.cut_last('>').1 else panic("no text")}")
+    texts.map(element => "{element.cut('<').0.cut_last('>').1 else panic("no text")}")
   cells.chunks(3).list().map(row => copy row)
 }
 
@@ -166,12 +166,10 @@ fn expect_waterfall_shows_the_chain(build: Build) {
     }
   }
 
-  flags = waterfall.split_text("<path class='flag' d='M").list()[1..]
+  marks = flags(waterfall)
   flagged = listed.filter(link => build.is_flagged(link.step))
-  expect flags.size == flagged.size
-  for at, link in flagged {
-    expect flags[at].cut(' ').0.to_float() is some(x) and is_near(x, x_of(build, link.start))
-  }
+  expect marks.size == flagged.size
+  for at, link in flagged { expect is_near(marks[at].x, x_of(build, link.start)) }
 
   shared_rows = if others.is_empty() { [links][..] } else { [others, links][..] }
   expect table.size == listed.size + shared_rows.size
@@ -180,8 +178,8 @@ fn expect_waterfall_shows_the_chain(build: Build) {
       row.sum(link => link.queued()).with_commas(),
       row.sum(link => link.running()).with_commas(),
     ]
-    queued_shape = waterfall.split_text("<path class='queued' d='").list()[at + 1]
-    running_shape = waterfall.split_text("<path class='chain' d='").list()[at + 1]
+    queued_shape = elements(waterfall, "<path class='queued' d='")[at]
+    running_shape = elements(waterfall, "<path class='chain' d='")[at]
     expect_shape(build, queued_shape, row.map(link => (link.ready, link.start)))
     expect_shape(build, running_shape, row.map(link => (link.start, link.until)))
   }
@@ -217,8 +215,8 @@ test "bad data is named at the top, and marked where the step starts" {
   expect picture.contains(
     ">&quot;b&quot; started 10ms before its prerequisite &quot;a&quot; ended<"
   )
-  expect panel(picture, "The chain").contains("<path class='flag' d='M719 ")
-  expect panel(picture, "Steps by worker").contains("<path class='flag' d='M719 ")
+  expect flags(panel(picture, "The chain")).map(flag => flag.x) == [719.0]
+  expect flags(panel(picture, "Steps by worker")).map(flag => flag.x) == [719.0]
 }
 
 test "a flood of bad data is counted" {
@@ -242,9 +240,9 @@ test "just the steps that started early are marked" (sketches: Sketches) {
   build = build_of(sketches, allow_bad_data: true)
   early = build.steps.filter(step => step.needs.any(need => step.start < build.steps[need].end))
   picture = svg(build, 1000)
-  marks = panel(picture, "Steps by worker").split_text("<path class='flag'").list()[1..]
+  marks = flags(panel(picture, "Steps by worker"))
   expect marks.size == early.size and picture.contains("Bad data") == (early.size > 0)
-  for at, step in early { expect marks[at].contains("<title>{step.name} on ") }
+  for at, step in early { expect marks[at].tip.starts_with("{step.name} on ") }
 }
 
 // The chain counts half of stamp's queueing, and none of its running.
@@ -338,7 +336,7 @@ test "the zero of the log's clock makes no difference" (sketches: Sketches, days
 test "no shape has an outline that's paler than it is" {
   picture = svg(each(small_build(), skewed_build()), 1400)
   for opening in ["<rect class='", "<path class='"] {
-    for element in picture.split_text(opening).list()[1..] {
+    for element in elements(picture, opening) {
       class = element.cut('\'').0
       fill = color_of(picture, class, "fill") else panic("{class} has no fill")
       outline = color_of(picture, class, "stroke") else continue
@@ -436,13 +434,12 @@ fn expect_room_fits_the_names(build: Build, width: Width, lane_limit: LaneLimit?
 
   // Every panel's time runs from there to the same right edge as ever.
   for heading in ["The chain", "Steps by worker", "Busy workers"] {
-    expect attribute(panel(picture, heading).split_text("<line class='grid'").list()[1], "x1")
-      == F64(room)
+    expect attribute(elements(panel(picture, heading), "<line class='grid'")[0], "x1") == F64(room)
   }
 
-  for plot in panel(picture, "Busy workers").split_text("<rect class='band'").list()[1..] {
+  for plot in elements(panel(picture, "Busy workers"), "<rect class='band'") {
     expect (attribute(plot, "x"), attribute(plot, "width")) == (F64(room), F64(width - 200 - room))
-    expect attribute(plot.split_text("<text").list()[1], "x") == F64(room - 8)
+    expect attribute(elements(plot, "<text")[0], "x") == F64(room - 8)
     outline = plot.cut_text(" d='").1 else continue
     expect outline.starts_with("M{room} ") and outline.contains("H{width - 200}V")
   }

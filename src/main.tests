@@ -3,7 +3,7 @@ import server/scenarios {
   CommandResult, read_file, read_file_bytes, run_command, start_command, write_file,
 }
 import ./made_up { Sketches, build_of, log_of }
-import ./read_back { Drawn, drawn, labels, panel }
+import ./read_back { Drawn, drawn, flags, labels, panel }
 
 const good_log = """
   step,worker,start,end,needs
@@ -950,7 +950,7 @@ test "the shared lane has a row for the chain, one for bad data and one for the 
       ["early on pod-4"],
       ["2 steps in 20s"],
     ]
-    expect panel(picture, "Steps by worker")
-      .contains("<path class='flag' d='M720 {bars[0].y + 52.0}l")
+    expect flags(panel(picture, "Steps by worker")).map(flag => (flag.x, flag.y))
+      == [(720.0, bars[0].y + 52.0)]
   })
 }

@@ -5,6 +5,9 @@ import ./build { Build }
 // A rectangle that has a tooltip, as it's read back from the SVG.
 pub data Drawn { x: F64, y: F64, width: F64, tip: Text }
 
+// Returns what follows each `opening`, up to the next one.
+pub fn elements(markup: Str, opening: Str) -> List<Str> { markup.split_text(opening).list()[1..] }
+
 pub fn attribute(element: Str, name: Str) -> F64 {
   rest = element.cut_text(" {name}='").1 else panic("there's no {name} in {element}")
   rest.cut('\'').0.to_float() else panic("{name} isn't a number in {element}")
@@ -17,7 +20,7 @@ pub fn panel(picture: Str, heading: Str) -> Str {
 }
 
 pub fn drawn(markup: Str, class: Str) -> List<Drawn> {
-  markup.split_text("<rect class='{class}'").list()[1..].map(element => Drawn {
+  elements(markup, "<rect class='{class}'").map(element => Drawn {
     x: attribute(element, "x"),
     y: attribute(element, "y"),
     width: attribute(element, "width"),
@@ -38,9 +41,27 @@ pub fn Drawn.spans(self, build: Build, from: Int, to: Int, min_width: F64 = 0.0)
     and is_near(@width, max(x_of(build, to) - x_of(build, from), min_width))
 }
 
+// A mark for bad data, which points at (x, y).
+pub data Flag { x: F64, y: F64, tip: Text }
+
+pub fn flags(markup: Str) -> List<Flag> {
+  elements(markup, "<path class='flag'").map(element => {
+    point = element.strip_prefix(" d='M")?.cut('l').0 else panic("there's no path in {element}")
+    [x, y] = point.split(' ').map(word => word.to_float() else panic("{word} isn't a number"))
+      else panic("{point} isn't a point")
+    expect point == "{x} {y}"
+    Flag { x, y, tip: tip_of(element) }
+  })
+}
+
+// Whether the flag points at the start of the bar, and is about the same step.
+pub fn Flag.marks(self, bar: Drawn) -> Bool {
+  @x == bar.x and @y == bar.y + 4.0 and @tip.starts_with("{bar.tip.lines()[0]}\n")
+}
+
 // Returns the text of each label, in order.
 pub fn labels(markup: Str) -> List<Text> {
-  markup.split_text("<text ").list()[1..].map(element => text_of(element))
+  elements(markup, "<text ").map(element => text_of(element))
 }
 
 // A name has to be shown whole if it fits in `room` pixels left of the plots, and otherwise has to
@@ -58,7 +79,7 @@ pub fn stands_for(shown: Str, name: Str, room: Int) -> Bool {
 pub data Named { x: F64, y: F64, width: F64, text: Text, tip: Text }
 
 pub fn named(markup: Str) -> List<Named> {
-  markup.split_text("<text class='name'").list()[1..].map(element => Named {
+  elements(markup, "<text class='name'").map(element => Named {
     x: attribute(element, "x"),
     y: attribute(element, "y"),
     width: attribute(element, "textLength"),

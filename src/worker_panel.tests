@@ -3,7 +3,7 @@ import ./chain
 import ./chart
 import ./made_up { Brief, Few, Sketches, build_from, build_of }
 import ./paint { Patch, color_at }
-import ./read_back { Drawn, attribute, drawn, is_near, labels, panel, x_of }
+import ./read_back { Drawn, attribute, drawn, elements, flags, is_near, labels, panel, x_of }
 
 // A long last step makes a pixel `ms_per_pixel` wide, which crowds the others together.
 fn crowded_build(sketches: Sketches, ms_per_pixel: Brief) -> Build {
@@ -19,8 +19,6 @@ fn lanes_build(sketches: Sketches, has_tiny_steps: Bool) -> Build {
 }
 
 fn lanes_of(build: Build) -> Text { panel(chart.svg(build, 1400), "Steps by worker") }
-
-fn elements(markup: Str, opening: Str) -> List<Str> { markup.split_text(opening).list()[1..] }
 
 // Rows are 24 pixels apart, from the top of the first lane's band.
 fn top_of(picture: Str, row: Int) -> F64 {
@@ -114,12 +112,7 @@ test "a flag points at the start of its step's bar" (sketches: Sketches) {
   build = build_of(sketches, allow_bad_data: true)
   picture = lanes_of(build)
   shapes = drawn(picture, "chain-step") + drawn(picture, "step")
-  for flag in elements(picture, "<path class='flag' d='M") {
-    expect shapes.any(shape => {
-      flag.starts_with("{shape.x} {shape.y + 4.0}l")
-        and flag.contains("<title>{shape.tip.lines()[0]}\n")
-    })
-  }
+  for flag in flags(picture) { expect shapes.any(shape => flag.marks(shape)) }
 }
 
 fn painted_lanes(build: Build) -> List<Patch> {
@@ -226,7 +219,7 @@ test "in the shared lane, the chain and bad data keep their bars, above the merg
     == [(220.0, top + 19.0, 100.0), (420.0, top + 19.0, 600.0)]
   expect color_at(painted, 370.0, top + 10.0).is_strong_red()
   expect color_at(painted, 520.0, top + 34.0) == paint.color_of(svg, "step", "stroke")
-  expect picture.contains("<path class='flag' d='M520 {top + 31.0}l")
+  expect flags(picture).map(flag => (flag.x, flag.y)) == [(520.0, top + 31.0)]
 }
 
 test "a long flagged step doesn't hide a shorter bar in the shared lane" {
@@ -263,8 +256,8 @@ test "with a shared lane, each step shows in its row, in red if it's on the chai
     }
 
     if build.is_flagged(id) {
-      expect elements(picture, "<path class='flag'").any(flag => {
-        flag.contains(" {top + 7.0}l") and flag.contains("<title>{step.name} on ")
+      expect flags(picture).any(flag => {
+        flag.y == top + 7.0 and flag.tip.starts_with("{step.name} on ")
       })
     }
 
@@ -316,11 +309,7 @@ test "in the shared lane, each kind of bar has a row to itself, with its flags" 
   for class in ["chain-step", "step", "merged"] {
     for bar in drawn(picture, class).filter(bar => bar.y > top) {
       expect ranks.find(rank_of(class, bar)) is some(row) and bar.y == top + F64(24 * row + 3)
-      expect bar.tip.contains("\nbad data: ")
-        == elements(picture, "<path class='flag' d='M").any(flag => {
-          flag.starts_with("{bar.x} {bar.y + 4.0}l")
-            and flag.contains("<title>{bar.tip.lines()[0]}\n")
-        })
+      expect bar.tip.contains("\nbad data: ") == flags(picture).any(flag => flag.marks(bar))
     }
   }
 }
