@@ -1,65 +1,16 @@
 import unicode
 import ./build { Step, Time }
-import ./build_log
 import ./chain_report
-import ./made_up { Brief, Few, Sketch, Sketches, build_from, build_of }
+import ./made_up {
+  Brief, Few, Sketch, Sketches, build_from, build_of, long_chain, skewed_build, small_build,
+}
 import ./paint { color_of, style_of }
 import ./read_back { attribute, drawn, elements, flags, is_near, labels, panel, stands_for, x_of }
-import ./sample
-
-// At a width of 1400, this has a pixel for every 10 ms.
-fn small_build() -> Build {
-  build_from([
-    "gen,w1,0,1000,", "a,w2,0,10,", "b,w2,10,20,", "hog,w2,100,3000,", "link,w2,3000,9800,gen;a",
-  ])
-}
-
-test "the lanes show each step at its time, and the chain's queueing" {
-  lanes = panel(svg(small_build(), 1400), "Steps by worker")
-  [link, gen] = drawn(lanes, "chain-step") else panic("the chain has two steps")
-  expect (gen.x, gen.width, link.x, link.width) == (220.0, 100.0, 520.0, 680.0) and gen.y < link.y
-  expect link.tip
-    == "link on w2\nwaited 1s for prerequisites, last for gen\nqueued 2s\nran 6.8s, from 3s"
-  expect drawn(lanes, "queued").map(bar => (bar.x, bar.width)) == [(320.0, 200.0)]
-  expect drawn(lanes, "step").map(bar => (bar.x, bar.y, bar.width)) == [(230.0, link.y, 290.0)]
-  expect drawn(lanes, "merged").map(bar => bar.tip) == ["2 tiny steps in 20ms\nfirst: a\nlast: b"]
-  expect lanes.contains(">4 steps, 99% busy<")
-}
-
-test "a tiny step on the chain is painted over its neighbors" {
-  build = build_from(["a,w,0,5000,", "stamp,w,5000,5001,a", "b,w,5001,9800,stamp"])
-  painted = drawn(panel(svg(build, 1400), "Steps by worker"), "chain-step")
-  expect painted.size == 3 and painted[2].tip.starts_with("stamp") and painted[2].width == 3.0
-}
-
-test "tiny steps merge even if a pixel is under a millisecond" {
-  build = build_from(["a,w1,0,1,", "b,w1,1,2,", "c,w1,2,5,", "link,w2,0,900,"])
-  expect drawn(panel(svg(build, 1400), "Steps by worker"), "merged").map(bar => bar.tip)
-    == ["3 tiny steps in 5ms\nfirst: a\nlast: c"]
-}
 
 test "the summary splits the build's length" {
   picture = svg(small_build(), 1400)
   expect picture.contains("5 steps on 2 workers took 9.8s.")
   expect picture.contains("ran for 7.8s (80%) and queued for 2s (20%).")
-}
-
-fn expect_every_step_is_drawn(build: Build) {
-  lanes = panel(svg(build, 1000), "Steps by worker")
-  highlighted = drawn(lanes, "chain-step")
-  expect highlighted.all(bar => bar.width >= 3.0)
-  expect highlighted.map(bar => bar.tip.cut_text(" on ").0[..]).sorted()
-    == chain.find(build).map(link => build.steps[link.step].name[..]).sorted()
-  merged = drawn(lanes, "merged").sum(bar => bar.tip.cut(' ').0.to_int() else panic("no count"))
-  expect highlighted.size + drawn(lanes, "step").size + merged == build.steps.size
-}
-
-test "every step is drawn, and each on the chain can be seen" (sketches: Sketches) {
-  expect_every_step_is_drawn(build_of(sketches, allow_bad_data: true))
-}
-
-test "so it is in the sample, where most steps are merged" {
-  expect_every_step_is_drawn(build_log.parse(sample.log()))
 }
 
 // Returns the names and figures in the chain's panel, row by row.
@@ -83,18 +34,9 @@ test "the waterfall separates waiting for prerequisites, queueing and running" {
 }
 
 test "a long chain lists its longest steps, and still adds up" {
-  // Step n queues for 1 ms and runs for n ms.
-  var rows: List<Text> = ["s0,w,0,0,"], now = 0
-  for n in 1..25 {
-    rows.push("s{n},w,{now + 1},{now + 1 + n},s{n - 1}")
-    now += 1 + n
-  }
-
-  build = build_from(rows)
-  table = chain_table(build)
+  table = chain_table(long_chain())
   expect table[..20] == List.filled_by(20, at => copy ["s{at + 5}", "1", "{at + 5}"][..])
   expect table[20..] == [["5 other steps", "4", "10"], ["total 324 ms", "24", "300"]]
-  expect_every_step_is_drawn(build)
 }
 
 test "a tiny step that queued for minutes is among the longest" {
@@ -243,11 +185,6 @@ test "just the steps that started early are marked" (sketches: Sketches) {
   marks = flags(panel(picture, "Steps by worker"))
   expect marks.size == early.size and picture.contains("Bad data") == (early.size > 0)
   for at, step in early { expect marks[at].tip.starts_with("{step.name} on ") }
-}
-
-// The chain counts half of stamp's queueing, and none of its running.
-fn skewed_build() -> Build {
-  build_from(["compile,w1,0,5000,", "stamp,w1,5200,5210,compile", "link,w2,5100,9800,stamp"])
 }
 
 test "a step that counts nothing is listed, and highlighted at its recorded time" {

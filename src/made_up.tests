@@ -1,4 +1,4 @@
-// Small builds for generated tests. Their numbers are few, so that ties are common.
+// Small builds for tests. The generated ones have few numbers, so that ties are common.
 import ./build { Build, Step, StepId }
 import ./build_log
 
@@ -62,4 +62,27 @@ pub fn log_of(build: Build) -> Text {
   }
 
   log
+}
+
+// At a width of 1400, this has a pixel for every 10 ms.
+pub fn small_build() -> Build {
+  build_from([
+    "gen,w1,0,1000,", "a,w2,0,10,", "b,w2,10,20,", "hog,w2,100,3000,", "link,w2,3000,9800,gen;a",
+  ])
+}
+
+// The chain counts half of stamp's queueing, and none of its running.
+pub fn skewed_build() -> Build {
+  build_from(["compile,w1,0,5000,", "stamp,w1,5200,5210,compile", "link,w2,5100,9800,stamp"])
+}
+
+// This is too long for the waterfall to list. Step n queues for 1 ms and runs for n ms.
+pub fn long_chain() -> Build {
+  var rows: List<Text> = ["s0,w,0,0,"], now = 0
+  for n in 1..25 {
+    rows.push("s{n},w,{now + 1},{now + 1 + n},s{n - 1}")
+    now += 1 + n
+  }
+
+  build_from(rows)
 }

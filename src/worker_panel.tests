@@ -1,9 +1,11 @@
 import ./build { Step, StepId }
+import ./build_log
 import ./chain
 import ./chart
-import ./made_up { Brief, Few, Sketches, build_from, build_of }
+import ./made_up { Brief, Few, Sketches, build_from, build_of, long_chain, small_build }
 import ./paint { Patch, color_at }
 import ./read_back { Drawn, attribute, drawn, elements, flags, is_near, labels, panel, x_of }
+import ./sample
 
 // A long last step makes a pixel `ms_per_pixel` wide, which crowds the others together.
 fn crowded_build(sketches: Sketches, ms_per_pixel: Brief) -> Build {
@@ -20,15 +22,65 @@ fn lanes_build(sketches: Sketches, has_tiny_steps: Bool) -> Build {
 
 fn lanes_of(build: Build) -> Text { panel(chart.svg(build, 1400), "Steps by worker") }
 
+fn merged_step_count(picture: Str) -> Int {
+  drawn(picture, "merged").sum(bar => bar.tip.cut(' ').0.to_int() else panic("no count"))
+}
+
 // Rows are 24 pixels apart, from the top of the first lane's band.
 fn top_of(picture: Str, row: Int) -> F64 {
   attribute(elements(picture, "<rect class='band'")[0], "y") + F64(24 * row)
 }
 
+test "the lanes show each step at its time, and the chain's queueing" {
+  picture = lanes_of(small_build())
+  [link, gen] = drawn(picture, "chain-step") else panic("the chain has two steps")
+  expect (gen.x, gen.width, link.x, link.width) == (220.0, 100.0, 520.0, 680.0) and gen.y < link.y
+  expect link.tip
+    == "link on w2\nwaited 1s for prerequisites, last for gen\nqueued 2s\nran 6.8s, from 3s"
+  expect drawn(picture, "queued").map(bar => (bar.x, bar.width)) == [(320.0, 200.0)]
+  expect drawn(picture, "step").map(bar => (bar.x, bar.y, bar.width)) == [(230.0, link.y, 290.0)]
+  expect drawn(picture, "merged").map(bar => bar.tip) == ["2 tiny steps in 20ms\nfirst: a\nlast: b"]
+  expect picture.contains(">4 steps, 99% busy<")
+}
+
+test "a tiny step on the chain is painted over its neighbors" {
+  build = build_from(["a,w,0,5000,", "stamp,w,5000,5001,a", "b,w,5001,9800,stamp"])
+  painted = drawn(lanes_of(build), "chain-step")
+  expect painted.size == 3 and painted[2].tip.starts_with("stamp") and painted[2].width == 3.0
+}
+
+test "tiny steps merge even if a pixel is under a millisecond" {
+  build = build_from(["a,w1,0,1,", "b,w1,1,2,", "c,w1,2,5,", "link,w2,0,900,"])
+  expect drawn(lanes_of(build), "merged").map(bar => bar.tip)
+    == ["3 tiny steps in 5ms\nfirst: a\nlast: c"]
+}
+
+fn expect_every_step_is_drawn(build: Build) {
+  picture = panel(chart.svg(build, 1000), "Steps by worker")
+  highlighted = drawn(picture, "chain-step")
+  expect highlighted.all(bar => bar.width >= 3.0)
+  expect highlighted.map(bar => bar.tip.cut_text(" on ").0[..]).sorted()
+    == chain.find(build).map(link => build.steps[link.step].name[..]).sorted()
+  merged = merged_step_count(picture)
+  expect highlighted.size + drawn(picture, "step").size + merged == build.steps.size
+}
+
+test "every step is drawn, and each on the chain can be seen" (sketches: Sketches) {
+  expect_every_step_is_drawn(build_of(sketches, allow_bad_data: true))
+}
+
+test "every step of the sample is drawn, though most are merged" {
+  expect_every_step_is_drawn(build_log.parse(sample.log()))
+}
+
+test "every step of a chain that's too long to list is drawn" {
+  expect_every_step_is_drawn(long_chain())
+}
+
 test "each bar is in its row, at its recorded time" (sketches: Sketches, has_tiny_steps: Bool) {
   build = lanes_build(sketches, has_tiny_steps)
   (picture, links) = (lanes_of(build), chain.find(build))
-  scale = canvas.TimeScale { ms: max(build.length(), 1), pixels: 980 }
+  scale = TimeScale { ms: max(build.length(), 1), pixels: 980 }
   expected = bars.arrange(Traced(build), lanes.lay_out(build).row_of, scale)
   expect ["merged", "chain-step", "step"].sum(class => drawn(picture, class).size) == expected.size
   for bar in expected {
@@ -242,7 +294,7 @@ test "with a shared lane, each step shows in its row, in red if it's on the chai
   layout.keep_busiest(limit, Traced(build), BusyTimes(build))
 
   (on_chain, others) = (drawn(picture, "chain-step"), drawn(picture, "step"))
-  merged = drawn(picture, "merged").sum(bar => bar.tip.cut(' ').0.to_int() else panic("no count"))
+  merged = merged_step_count(picture)
   expect on_chain.size == links.size and on_chain.size + others.size + merged == build.steps.size
   for id, step in build.steps {
     (top, is_on_chain) = (top_of(picture, layout.row_of[id]), links.any(link => link.step == id))
