@@ -1,154 +1,18 @@
+// Tests of the summary, the warnings and the legend, and of what spans several panels. Each panel
+// has a file for its own.
 import unicode
-import ./build { Step, Time }
+import ./build { Step }
 import ./chain_report
-import ./made_up {
-  Brief, Few, Sketch, Sketches, build_from, build_of, long_chain, skewed_build, small_build,
-}
+import ./made_up { Few, Sketches, build_from, build_of, skewed_build, small_build }
 import ./paint { color_of, style_of }
-import ./read_back { attribute, drawn, elements, flags, is_near, labels, panel, stands_for, x_of }
+import ./read_back {
+  attribute, chain_table, drawn, elements, flags, is_near, labels, panel, stands_for,
+}
 
 test "the summary splits the build's length" {
   picture = svg(small_build(), 1400)
   expect picture.contains("5 steps on 2 workers took 9.8s.")
   expect picture.contains("ran for 7.8s (80%) and queued for 2s (20%).")
-}
-
-// Returns the names and figures in the chain's panel, row by row.
-fn chain_table(build: Build) -> List<List<Text>> {
-  texts = elements(panel(svg(build, 1400), "The chain"), "<text class='name")
-  cells: List<Text> =
-    texts.map(element => "{element.cut('<').0.cut_last('>').1 else panic("no text")}")
-  cells.chunks(3).list().map(row => copy row)
-}
-
-test "the waterfall separates waiting for prerequisites, queueing and running" {
-  waterfall = panel(svg(small_build(), 1400), "The chain")
-  blocked = drawn(waterfall, "blocked")
-  expect blocked.map(bar => (bar.x, bar.width)) == [(220.0, 100.0)]
-  expect drawn(waterfall, "queued").map(bar => (bar.x, bar.width)) == [(320.0, 200.0)]
-  expect drawn(waterfall, "chain").map(bar => bar.width) == [100.0, 680.0]
-  expect waterfall.contains("<path class='queued' d='M320 225H520v12H320Z'/>")
-  expect waterfall.contains("<path class='chain' d='M220 225H320v12H220ZM520 225H1200v12H520Z'/>")
-  expect chain_table(small_build())
-    == [["gen", "0", "1,000"], ["link", "2,000", "6,800"], ["total 9,800 ms", "2,000", "7,800"]]
-}
-
-test "a long chain lists its longest steps, and still adds up" {
-  table = chain_table(long_chain())
-  expect table[..20] == List.filled_by(20, at => copy ["s{at + 5}", "1", "{at + 5}"][..])
-  expect table[20..] == [["5 other steps", "4", "10"], ["total 324 ms", "24", "300"]]
-}
-
-test "a tiny step that queued for minutes is among the longest" {
-  var rows: List<Text> = ["s0,w,0,1000,"]
-  for n in 1..25 { rows.push("s{n},w,{n * 1000},{n * 1000 + 1000},s{n - 1}") }
-  rows.push("stamp,w,325000,325002,s24")
-  table = chain_table(build_from(rows))
-  expect table[19..21] == [["stamp", "300,000", "2"], ["6 other steps", "0", "6,000"]]
-}
-
-test "two tiny steps at the same spot on a long chain are both named" {
-  var rows: List<Text> = ["s0,w,0,60000,"]
-  for n in 1..20 { rows.push("s{n},w,{n * 60_000},{(n + 1) * 60_000},s{n - 1}") }
-  rows.push("write stamp,w,1200000,1200005,s19")
-  rows.push("touch done,w,1200005,1200010,write stamp")
-  texts = labels(svg(build_from(rows), 1400))
-  expect texts.last_items(3) == ["The chain&#39;s other steps", "write stamp", "touch done"]
-}
-
-test "the waterfall's bar ends where the chain stops counting, and the lane's where the step did" {
-  picture = svg(build_from(["a,w1,0,5000,", "b,w2,3000,9800,a"]), 1400)
-  expect drawn(panel(picture, "The chain"), "chain").map(bar => (bar.x, bar.width))
-    == [(220.0, 300.0), (520.0, 680.0)]
-  expect drawn(picture, "chain-step").map(bar => (bar.x, bar.width))
-    == [(520.0, 680.0), (220.0, 500.0)]
-}
-
-// Checks that a shape, which is written as M left top H right … Z for each span, has just these.
-fn expect_shape(build: Build, element: Str, times: [(Time, Time)]) {
-  pieces = element.cut('\'').0.split('M').list()[1..]
-  spans = times.filter(((from, to)) => from < to)
-  expect pieces.size == spans.size
-  for (from, to) in spans {
-    expect pieces.any(piece => {
-      left = piece.cut(' ').0.to_float() else panic("{piece} has no left edge")
-      right = piece.cut('v').0.cut('H').1?.to_float() else panic("{piece} has no right edge")
-      is_near(left, x_of(build, from)) and is_near(right, x_of(build, to))
-    })
-  }
-}
-
-fn expect_waterfall_shows_the_chain(build: Build) {
-  links = chain.find(build)
-  waterfall = panel(svg(build, 1400), "The chain")
-  table = chain_table(build)
-
-  // A link has its own row unless 20 others are longer, or as long and earlier.
-  var listed = List<Link>(), others = List<Link>()
-  lengths = links.map(link => link.queued() + link.running())
-  for at, link in links {
-    ahead = lengths.count(length => length > lengths[at])
-      + lengths[..at].count(length => length == lengths[at])
-    if ahead < 20 { listed.push(link) } else { others.push(link) }
-  }
-
-  running = drawn(waterfall, "chain")
-  expect running.size == listed.size
-  for at, link in listed {
-    name = build.steps[link.step].name
-    expect table[at] == [name, link.queued().with_commas(), link.running().with_commas()]
-    expect running[at].tip.starts_with("{name} on ")
-    expect running[at].spans(build, link.start, link.until, min_width: 2.0)
-    for (class, from, to) in [
-      ("blocked", build.start, link.ready),
-      ("queued", link.ready, link.start),
-    ] {
-      bars = drawn(waterfall, class).filter(bar => bar.tip == running[at].tip)
-      expect bars.size == Int(from < to) and bars.all(bar => bar.spans(build, from, to))
-    }
-  }
-
-  marks = flags(waterfall)
-  flagged = listed.filter(link => build.is_flagged(link.step))
-  expect marks.size == flagged.size
-  for at, link in flagged { expect is_near(marks[at].x, x_of(build, link.start)) }
-
-  shared_rows = if others.is_empty() { [links][..] } else { [others, links][..] }
-  expect table.size == listed.size + shared_rows.size
-  for at, row in shared_rows {
-    expect table[listed.size + at][1..] == [
-      row.sum(link => link.queued()).with_commas(),
-      row.sum(link => link.running()).with_commas(),
-    ]
-    queued_shape = elements(waterfall, "<path class='queued' d='")[at]
-    running_shape = elements(waterfall, "<path class='chain' d='")[at]
-    expect_shape(build, queued_shape, row.map(link => (link.ready, link.start)))
-    expect_shape(build, running_shape, row.map(link => (link.start, link.until)))
-  }
-}
-
-test "the waterfall draws just what the chain counts" (sketches: Sketches) {
-  expect_waterfall_shows_the_chain(build_of(sketches, allow_bad_data: true))
-}
-
-// Each step needs the one before. Any that's at `skewed_at` doesn't wait for it.
-test "so it does for a chain that's too long to list" (
-  times: [(Brief, Brief); 19],
-  more_times: List<(Brief, Brief)>,
-  skewed_at: Brief?,
-) {
-  var sketches = List<Sketch>()
-  for at, (delay, duration) in times[..] + more_times {
-    sketches.push(Sketch {
-      worker: 0,
-      delay,
-      duration,
-      needs_back: [0],
-      is_skewed: skewed_at == at,
-    })
-  }
-
-  expect_waterfall_shows_the_chain(build_of(sketches, allow_bad_data: true))
 }
 
 test "bad data is named at the top, and marked where the step starts" {
@@ -189,7 +53,7 @@ test "just the steps that started early are marked" (sketches: Sketches) {
 
 test "a step that counts nothing is listed, and highlighted at its recorded time" {
   build = build_from(["a,w1,0,10,", "b,w1,5000,5010,", "stamp,w1,5010,5020,a", "c,w2,5,9800,stamp"])
-  expect chain_table(build)
+  expect chain_table(svg(build, 1400))
     == [["a", "0", "5"], ["stamp", "0", "0"], ["c", "0", "9,795"], ["total 9,800 ms", "0", "9,800"]]
   lanes = panel(svg(build, 1400), "Steps by worker")
   stamps = drawn(lanes, "chain-step").filter(bar => bar.tip.starts_with("stamp on w1"))
@@ -215,20 +79,10 @@ test "queueing that's cut short is drawn as it's counted, and its tooltip has bo
   expect drawn(picture, "chain-step").any(bar => bar.x == 740.0 and bar.tip == tip)
 }
 
-test "a flagged step's tooltip has it waiting for prerequisites until it starts" {
-  expect drawn(panel(svg(skewed_build(), 1400), "The chain"), "chain")[2].tip == """
-    link on w2
-    waited 5.1s for prerequisites, last for stamp
-    queued 0s
-    ran 4.7s, from 5.1s
-    bad data: &quot;link&quot; started 110ms before its prerequisite &quot;stamp&quot; ended
-    """
-}
-
 test "the chart's figures are the ones that the chain command prints" (sketches: Sketches) {
   build = build_of(sketches, allow_bad_data: true)
   picture = svg(build, 1400)
-  table = chain_table(build)
+  table = chain_table(picture)
   bars = drawn(panel(picture, "The chain"), "chain") + drawn(picture, "chain-step")
   for line in chain_report.text(build).lines()[3..] {
     [label, queued, _, running, ..] = line.words().list() else panic("the table has a total")

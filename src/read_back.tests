@@ -64,6 +64,12 @@ pub fn labels(markup: Str) -> List<Text> {
   elements(markup, "<text ").map(element => text_of(element))
 }
 
+// Returns the names and figures in a chart's waterfall, row by row.
+pub fn chain_table(picture: Str) -> List<List<Text>> {
+  cells = elements(panel(picture, "The chain"), "<text class='name").map(cell => text_of(cell))
+  cells.chunks(3).list().map(row => copy row)
+}
+
 // A name has to be shown whole if it fits in `room` pixels left of the plots, and otherwise has to
 // fill them. A character takes 6.7 pixels, and the margins take 32.
 pub fn stands_for(shown: Str, name: Str, room: Int) -> Bool {
