@@ -126,7 +126,7 @@ test "the plots' shapes, peaks and averages match a census" (sketches: Sketches)
   expect_plots_match_census(build_of(sketches, allow_bad_data: true), slowdown: 1)
 }
 
-test "so they do if a pixel has many milliseconds, and one step is a small share" (
+test "the plots match a census if a pixel has many milliseconds, and one step is a small share" (
   sketches: Sketches,
 ) {
   crowd =

@@ -62,16 +62,16 @@ test "if steps tie for ending last, the chain takes the trail that queued least"
   expect chain_of(["late,w1,10,30,", "soon,w2,0,30,"]) == "soon 0+30"
 }
 
-test "if the trails queued equally, it takes the one with more steps" {
+test "if tied trails queued equally, the chain takes the one with more steps" {
   expect chain_of(["a,w1,0,1,", "b,w1,1,2,a", "c,w1,2,30,b", "y,w2,0,20,", "z,w2,20,30,y"])
     == "a 0+1, b 0+1, c 0+28"
 }
 
-test "if they have as many steps too, it takes the step that started later" {
+test "if tied trails have the same queueing and size, the chain takes the step that started later" {
   expect chain_of(["a,w1,0,20,", "b,w1,20,30,a", "y,w2,0,10,", "z,w2,10,30,y"]) == "a 0+20, b 0+10"
 }
 
-test "if they started together too, it takes the one whose name sorts last" {
+test "if steps tie in every other way, the chain takes the one whose name sorts last" {
   expect chain_of(["b,w1,0,30,", "a,w2,0,30,"]) == "b 0+30"
   expect chain_of(["b,w1,0,30,", "a,w2,0,30,", "c,w3,30,60,b;a"]) == "b 0+30, c 0+30"
 }

@@ -231,7 +231,7 @@ test "the other steps end the chart, apart and inside it, wherever its lines bre
   expect_names_are_apart(build_of_pieces(pieces[..] + more), 1000 + Int(extra_width))
 }
 
-test "so they do in the widest chart" {
+test "the other steps are apart and inside the widest chart" {
   pieces = List.filled(600, Piece { delay: 0, duration: 1, word: 1, repeats: 12 })
   expect_names_are_apart(build_of_pieces(pieces), 100_000)
 }

@@ -265,7 +265,7 @@ test "the room left of the plots fits the chain's and the workers' names, up to 
   expect_room_fits_the_names(Build(steps), 1000 + 9 * Int(extra_width), lane_limit)
 }
 
-test "so it does for a name that just fits or just doesn't, in the narrowest or widest chart" {
+test "the room is right for a name that just fits or just doesn't, at the least or greatest width" {
   name = "x".repeat(each(28, 29, 44, 45, 4970, 4971))
   rows = each(
     ["{name},w,0,9,", "b,w,0,1,"],  // on the chain
