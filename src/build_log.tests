@@ -1,7 +1,5 @@
 import random
-import ./made_up { Brief, Few, Sketches, build_of, log_of }
-
-const header = "step,worker,start,end,needs\n"
+import ./made_up { Brief, Few, Sketches, build_of, header, log_of }
 
 fn refusal(log: Str) -> Text {
   _ = parse(log) catch e { return e.message }

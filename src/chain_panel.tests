@@ -66,7 +66,7 @@ test "a flagged step's tooltip has it waiting for prerequisites until it starts"
 
 // Checks that a shape, which is written as M left top H right … Z for each span, has just these.
 fn expect_shape(build: Build, element: Str, times: [(Time, Time)]) {
-  pieces = element.cut('\'').0.split('M').list()[1..]
+  pieces = elements(element.cut('\'').0, "M")
   spans = times.filter(((from, to)) => from < to)
   expect pieces.size == spans.size
   for (from, to) in spans {

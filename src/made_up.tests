@@ -46,16 +46,19 @@ pub fn with_many_ties(take sketches: Sketches) -> Sketches {
   sketches
 }
 
-// Reads rows of step,worker,start,end,needs.
+// This is spelled out, and not made from `build_log.columns`, so that the tests check those.
+pub const header = "step,worker,start,end,needs\n"
+
+// Reads the rows that follow a log's header.
 pub fn build_from(rows: [Text]) -> Build {
-  build_log.parse("step,worker,start,end,needs\n" + rows.join("\n")) catch e {
+  build_log.parse(header + rows.join("\n")) catch e {
     panic("the test's log is unusable: {e.message}")
   }
 }
 
 // Writes the log that a build could have come from. Its names mustn't need quotes.
 pub fn log_of(build: Build) -> Text {
-  var log = "step,worker,start,end,needs\n"
+  var log: Text = header
   for step in build.steps {
     needs = step.needs.map(need => build.steps[need].name).join(";")
     log.add("{step.name},{step.worker},{step.start},{step.end},{needs}\n")

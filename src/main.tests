@@ -2,11 +2,10 @@
 import server/scenarios {
   CommandResult, read_file, read_file_bytes, run_command, start_command, write_file,
 }
-import ./made_up { Sketches, build_of, log_of }
+import ./made_up { Sketches, build_of, header, log_of }
 import ./read_back { Drawn, drawn, flags, labels, panel }
 
-const good_log = """
-  step,worker,start,end,needs
+const good_log = header + """
   configure,w1,0,4000,
   compile a.c,w1,4000,34000,configure
   compile b.c,w2,4200,21000,configure
@@ -28,7 +27,7 @@ const good_report = """
 
   """
 
-const skewed_log = "step,worker,start,end,needs\na,w1,100,150,\nb,w2,147,160,a\n"
+const skewed_log = header + "a,w1,100,150,\nb,w2,147,160,a\n"
 const skew_warning = "buildwait: bad data: \"b\" started 3ms before its prerequisite \"a\" ended\n"
 
 fn with_tool(scene: fn()) {
@@ -67,8 +66,7 @@ test "bad data is flagged, and the chain still adds up" with scenarios {
 }
 
 test "each prerequisite that a step didn't wait for is named" with scenarios {
-  input = """
-    step,worker,start,end,needs
+  input = header + """
     a,w1,0,50,
     b,w2,1,40,
     done,w3,2,30,
@@ -114,7 +112,7 @@ fn expect_chain(rows: [Str], warnings: [Str], report: Str) {
   stdout =
     "{report}\n(idle) is the part of the queueing when the step's worker was running nothing.\n"
   stderr = warnings.map(warning => "buildwait: bad data: {warning}\n").join("")
-  expect run_command("chain -", input: "step,worker,start,end,needs\n{rows.join("\n")}\n")
+  expect run_command("chain -", input: header + "{rows.join("\n")}\n")
     == CommandResult { exit_code: if warnings.is_empty() { 0 } else { 1 }, stdout, stderr }
 }
 
@@ -414,7 +412,7 @@ test "a flagged step adds no queueing to its trail" with scenarios {
 test "a prerequisite that isn't in the log is refused" with scenarios {
   stderr = "buildwait: line 2: \"link\" needs \"cached\", which isn't in the log\n"
   with_tool(() => {
-    expect run_command("chain -", input: "step,worker,start,end,needs\nlink,w1,0,500,cached\n")
+    expect run_command("chain -", input: header + "link,w1,0,500,cached\n")
       == CommandResult { exit_code: 2, stderr }
   })
 }
@@ -448,8 +446,7 @@ test "chart says why it can't save, and never overwrites the log" with scenarios
 }
 
 // A pixel is 100 ms.
-const pods_log = """
-  step,worker,start,end,needs
+const pods_log = header + """
   configure,main,0,10000,
   compile,main,10000,70000,configure
   link,main,70000,98000,compile
@@ -515,8 +512,7 @@ test "--lanes changes nothing if every worker fits" with scenarios {
 }
 
 test "--lanes goes by busy time, and then by the lanes' order" with scenarios {
-  input = """
-    step,worker,start,end,needs
+  input = header + """
     build,z,0,98000,
     a,w10,0,30000,
     b,w2,40000,70000,
@@ -545,15 +541,14 @@ test "a log that's missing or unusable exits with 2" with scenarios {
   with_tool(() => {
     expect run_command("chain x")
       == CommandResult { exit_code: 2, stderr: "buildwait: \"x\": no such file or folder\n" }
-    expect run_command("chain -", input: "step,worker,start,end,needs\na,w,5,1,")
+    expect run_command("chain -", input: header + "a,w,5,1,")
       == CommandResult { exit_code: 2, stderr: "buildwait: line 2: \"a\" ends before it starts\n" }
   })
 }
 
 test "a step's name can't send escape codes to the terminal" with scenarios {
   with_tool(() => {
-    outcome =
-      run_command("chain -", input: "step,worker,start,end,needs\na,w,0,5,\n\u{1b}[2J,w,1,9,a")
+    outcome = run_command("chain -", input: header + "a,w,0,5,\n\u{1b}[2J,w,1,9,a")
     expect outcome.exit_code == 1
     expect not outcome.stdout.has('\u{1b}') and not outcome.stderr.has('\u{1b}')
   })
@@ -567,8 +562,7 @@ test "a reader that goes away ends the tool with 141" with scenarios {
   })
 }
 
-const queued_log = """
-  step,worker,start,end,needs
+const queued_log = header + """
   build,ci-1,1000,2000,
   test 1,ci-1,2000,6000,build
   test 2,ci-2,2000,6000,build
@@ -577,8 +571,7 @@ const queued_log = """
   sign,ci-1,12000,14000,package
   """
 
-const two_compiles_log = """
-  step,worker,start,end,needs
+const two_compiles_log = header + """
   configure,w1,0,4000,
   compile a,w1,4000,34001,configure
   compile b,w2,4200,29200,configure
@@ -607,8 +600,7 @@ test "replay says what another worker would save" with scenarios {
 }
 
 test "replay saves a log that chain and chart can read" with scenarios {
-  saved = """
-    step,worker,start,end,needs
+  saved = header + """
     build,w1,0,1000,
     test 1,w1,1000,5000,build
     test 2,w2,1000,5000,build
@@ -670,8 +662,7 @@ test "halving a step saves only until another holds the build up" with scenarios
 }
 
 test "changes can be combined, and can lengthen the build" with scenarios {
-  input = """
-    step,worker,start,end,needs
+  input = header + """
     fetch,w1,0,1000,
     cc opt=2,w1,1000,4001,fetch
     cc util,w2,1000,3001,fetch
@@ -694,7 +685,7 @@ test "changes can be combined, and can lengthen the build" with scenarios {
 
 test "a pattern can begin with a dash, or have a character that arguments escape" with scenarios {
   name = each("-O2 build", "\u{10fe80}")
-  input = "step,worker,start,end,needs\n{name},w1,0,100,\n"
+  input = header + "{name},w1,0,100,\n"
   with_tool(() => {
     expect run_command("replay - --scale '{system.decode_file_name(name)}=70'", input).stdout
       .contains("Saving: 30 ms")
@@ -702,7 +693,7 @@ test "a pattern can begin with a dash, or have a character that arguments escape
 }
 
 test "bad data is replayed with every step waiting for its prerequisites" with scenarios {
-  input = "step,worker,start,end,needs\na,box,0,5000,\nb,box,0,3000,\nc,box,4000,6000,a\n"
+  input = header + "a,box,0,5000,\nb,box,0,3000,\nc,box,4000,6000,a\n"
   stdout = """
     Recorded: 6,000 ms
     Replayed unchanged on 2 workers: 7,000 ms
@@ -718,7 +709,7 @@ test "bad data is replayed with every step waiting for its prerequisites" with s
 }
 
 test "a replay whose times would have over 15 digits is refused" with scenarios {
-  input = "step,worker,start,end,needs\na,w1,0,600000000000000,\nb,w2,0,600000000000000,\n"
+  input = header + "a,w1,0,600000000000000,\nb,w2,0,600000000000000,\n"
   with_tool(() => {
     expect run_command("replay - --workers 1", input) == too_long
   })
@@ -726,7 +717,7 @@ test "a replay whose times would have over 15 digits is refused" with scenarios 
 
 test "a replay is refused if the unchanged one is too long, however short it is itself"
     with scenarios {
-  input = "step,worker,start,end,needs\na,w1,-1,999999999999999,\n"
+  input = header + "a,w1,-1,999999999999999,\n"
   with_tool(() => {
     expect run_command("replay - --scale a=0", input) == too_long
   })
@@ -741,7 +732,7 @@ test "a pattern that matches no step is refused, and named" with scenarios {
 }
 
 test "replay refuses a log just as chain does" with scenarios {
-  input = "step,worker,start,end,needs\n" + each("", "a,w,5,1,", "a,w,0,1,a", "a,w,0,1,b")
+  input = header + each("", "a,w,5,1,", "a,w,0,1,a", "a,w,0,1,b")
   with_tool(() => {
     outcome = run_command("replay -", input)
     expect outcome.exit_code == 2 and outcome == run_command("chain -", input)
@@ -773,8 +764,7 @@ test "a replay that's refused prints and saves nothing" with scenarios {
     ("--scale a=1", "a,w,-1,999999999999999,"),
   )
   with_tool(() => {
-    outcome =
-      run_command("replay - -o new.csv {options}", input: "step,worker,start,end,needs\n{rows}")
+    outcome = run_command("replay - -o new.csv {options}", input: header + "{rows}")
     expect outcome.exit_code == 2 and outcome.stdout == "" and read_file("new.csv") is none
   })
 }
@@ -797,8 +787,7 @@ test "replay says why it can't save, and never overwrites the log" with scenario
   })
 }
 
-const short_log = """
-  step,worker,start,end,needs
+const short_log = header + """
   configure,w1,0,4000,
   compile,w1,4100,34000,configure
   link,w2,34250,43250,compile
@@ -829,18 +818,14 @@ test "--out replaces another build's log" with scenarios {
     As asked, with no queueing: 42,900 ms
 
     """
-  saved = """
-    step,worker,start,end,needs
+  saved = header + """
     configure,w1,0,4000,
     compile,w1,4000,33900,configure
     link,w1,33900,42900,compile
 
     """
   with_tool(() => {
-    write_file(
-      "old.csv",
-      "step,worker,start,end,needs\nconfigure,w1,0,5000,\nlink,w1,5000,9000,configure\n",
-    )
+    write_file("old.csv", header + "configure,w1,0,5000,\nlink,w1,5000,9000,configure\n")
     expect run_command("replay - -o old.csv", input: short_log) == CommandResult { stdout }
     expect read_file("old.csv") == saved
   })
@@ -885,8 +870,7 @@ test "--out is refused just when its file ends with the log from standard input"
 }
 
 test "throwaway workers don't flatten the plot of busy workers" with scenarios {
-  input = """
-    step,worker,start,end,needs
+  input = header + """
     configure,main,0,10000,
     test a,pod-1,10000,40000,configure
     test b,pod-2,10000,40000,configure
@@ -906,8 +890,7 @@ test "long names that differ in the middle are shown whole" with scenarios {
     part => "//services/payments/{part}/internal/store:go_default_test"
   )
   workers = [11, 12, 13].map(host => "ip-10-120-14-{host}.us-west-2.compute.internal")
-  input = """
-    step,worker,start,end,needs
+  input = header + """
     {steps[0]},{workers[0]},0,30000,
     {steps[1]},{workers[1]},30000,60000,{steps[0]}
     {steps[2]},{workers[2]},60000,98000,{steps[1]}
@@ -922,8 +905,7 @@ test "long names that differ in the middle are shown whole" with scenarios {
 
 test "the shared lane has a row for the chain, one for bad data and one for the rest"
     with scenarios {
-  input = """
-    step,worker,start,end,needs
+  input = header + """
     gen,main,0,60000,
     docs,main,60000,97000,gen
     long,pod-1,0,90000,

@@ -1,6 +1,6 @@
 import random
 import ./chain
-import ./made_up { Brief, Few, Sketches, build_from, build_of, log_of, with_many_ties }
+import ./made_up { Brief, Few, Sketches, build_from, build_of, header, log_of, with_many_ties }
 import ./replay { Changes, Order, WorkerCount }
 import ./sample
 import ./scaling { ScaleOption }
@@ -68,7 +68,7 @@ test "the order of the rows changes neither the figures nor the saved log" (
 test "rows are in the order that the steps were chosen, even within one millisecond" {
   build = build_from(["a,w,5,6,", "b,w,3,3,c", "c,w,4,4,", "d,w,0,2,"])
   expect saved_log(build, Changes { workers: 2 })
-    == "step,worker,start,end,needs\nd,w1,0,2,\nc,w2,0,0,\nb,w2,0,0,c\na,w2,0,1,\n"
+    == header + "d,w1,0,2,\nc,w2,0,0,\nb,w2,0,0,c\na,w2,0,1,\n"
 }
 
 test "awkward names are saved as they are" {
