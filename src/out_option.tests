@@ -2,7 +2,8 @@
 // have a name are tried in test/run.sh.
 import server/scenarios { CommandResult, read_file, read_file_bytes, run_command, write_file }
 import ./made_up { Sketches, build_of, header, log_of }
-import ./main { good_log, queued_log, skew_warning, three_worker_figures, with_tool }
+import ./main { good_log, skew_warning, with_tool }
+import ./replay_command { queued_log, three_worker_figures }
 
 const short_log = header + """
   configure,w1,0,4000,
