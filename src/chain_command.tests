@@ -33,6 +33,64 @@ test "chain lists the chain of a file or of standard input" with scenarios {
   })
 }
 
+test "chain reads timestamps from several time zones" with scenarios {
+  rows = [
+    "fetch,london,2027-01-07T23:59:00.2509Z,2027-01-07T23:59:30Z,",
+    "compile,berlin,2027-01-08T00:59:31+01:00,2027-01-08T01:20:00+01:00,fetch",
+    "link,boston,2027-01-07T19:20:00.5-05:00,2027-01-07T19:39:00.2501-05:00,compile",
+  ]
+  report = """
+    The build took 40m. This chain set its finish time (in ms):
+
+     ready at  queued   (idle)    running  worker  step
+            0       0      (0)     29,750  london  fetch
+       29,750   1,000  (1,000)  1,229,000  berlin  compile
+    1,259,750     500    (500)  1,139,750  boston  link
+        total   1,500  (1,500)  2,398,500
+
+    1,500 queued + 2,398,500 running = 2,400,000 ms
+    """
+  with_tool(() => expect_chain(rows, warnings: [], report))
+}
+
+test "chain reads a log as a spreadsheet might save it" with scenarios {
+  input = "\u{feff}Needs, End,Start,Cache,Worker,Step\r\n"
+    + "\"gen; cc a,b ;gen;\",9000,7100,miss,w1,link\r\n"
+    + "gen,7000,1200,miss, w2 ,\"cc a,b\"\r\n"
+    + ",1000,-500,hit,w1,gen\r\n"
+  stdout = """
+    The build took 9.5s. This chain set its finish time (in ms):
+
+    ready at  queued  (idle)  running  worker  step
+           0       0     (0)    1,500  w1      gen
+       1,500     200   (200)    5,800  w2      cc a,b
+       7,500     100   (100)    1,900  w1      link
+       total     300   (300)    9,200
+
+    300 queued + 9,200 running = 9,500 ms
+    (idle) is the part of the queueing when the step's worker was running nothing.
+
+    """
+  with_tool(() => {
+    expect run_command("chain -", input) == CommandResult { stdout }
+  })
+}
+
+test "a build that took no time still has a chain" with scenarios {
+  rows = ["stamp,w1,7,7,", "all,w2,7,7,stamp"]
+  report = """
+    The build took 0s. This chain set its finish time (in ms):
+
+    ready at  queued  (idle)  running  worker  step
+           0       0     (0)        0  w1      stamp
+           0       0     (0)        0  w2      all
+       total       0     (0)        0
+
+    0 queued + 0 running = 0 ms
+    """
+  with_tool(() => expect_chain(rows, warnings: [], report))
+}
+
 // Bad data
 
 test "bad data is flagged, and the chain still adds up" with scenarios {

@@ -84,6 +84,14 @@ test "a prerequisite that isn't in the log is refused" with scenarios {
   })
 }
 
+test "a cycle of prerequisites is refused" with scenarios {
+  input = header + "gen,w1,0,10,link\ncompile,w1,10,20,gen\nlink,w1,20,30,compile\n"
+  with_tool(() => {
+    outcome = run_command("chart -", input)
+    expect outcome.exit_code == 2 and outcome.stdout == "" and outcome.stderr.contains("cycle")
+  })
+}
+
 test "a step's name can't send escape codes to the terminal" with scenarios {
   with_tool(() => {
     outcome = run_command("chain -", input: header + "a,w,0,5,\n\u{1b}[2J,w,1,9,a")

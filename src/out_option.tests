@@ -12,6 +12,14 @@ const short_log = header + """
 
   """
 
+const ci_log = header + """
+  fetch,ci-1,500,2500,
+  compile,ci-1,3000,23000,fetch
+  docs,ci-2,2600,7600,fetch
+  link,ci-2,24000,29000,compile
+
+  """
+
 const would_overwrite = CommandResult {
   exit_code: 2,
   stderr: "buildwait: --out would overwrite the log\n",
@@ -107,6 +115,15 @@ test "a replay that's refused prints and saves nothing" with scenarios {
   })
 }
 
+test "--out doesn't make a folder that's missing" with scenarios {
+  with_tool(() => {
+    write_file("log.csv", ci_log)
+    lost = run_command("replay log.csv -o missing/new.csv")
+    expect lost.exit_code == 3 and lost.stdout == "" and lost.stderr.contains("can't write")
+    expect read_file("missing/new.csv") is none
+  })
+}
+
 // Protecting the log
 
 test "chart says why it can't save, and never overwrites the log" with scenarios {
@@ -155,6 +172,38 @@ test "--out replaces another build's log" with scenarios {
     write_file("old.csv", header + "configure,w1,0,5000,\nlink,w1,5000,9000,configure\n")
     expect run_command("replay - -o old.csv", input: short_log) == CommandResult { stdout }
     expect read_file("old.csv") == saved
+  })
+}
+
+test "--out replaces a copy of a log whose file was named" with scenarios {
+  figures = """
+    Recorded: 28,500 ms
+    Replayed unchanged on 2 workers: 27,000 ms
+    Replayed as asked on 1 worker: 32,000 ms
+    Saving: -5,000 ms
+    As asked, with no queueing: 27,000 ms
+
+    """
+  report = """
+    The build took 32s. This chain set its finish time (in ms):
+
+    ready at  queued  (idle)  running  worker  step
+           0       0     (0)    2,000  w1      fetch
+       2,000   5,000     (0)   20,000  w1      compile
+      27,000       0     (0)    5,000  w1      link
+       total   5,000     (0)   27,000
+
+    5,000 queued + 27,000 running = 32,000 ms
+    (idle) is the part of the queueing when the step's worker was running nothing.
+
+    """
+  with_tool(() => {
+    write_file("log.csv", ci_log)
+    write_file("copy.csv", ci_log)
+    expect run_command("replay log.csv --workers 1 -o copy.csv")
+      == CommandResult { stdout: figures }
+    expect read_file("log.csv") == ci_log
+    expect run_command("chain copy.csv") == CommandResult { stdout: report }
   })
 }
 

@@ -41,6 +41,22 @@ test "replay says what another worker would save" with scenarios {
   })
 }
 
+// README.md gives this as a limit.
+test "a moment's overlap raises the default workers, and so hides a saving" with scenarios {
+  input = header + "a,w1,0,60001,\nb,w1,60000,120000,\n"
+  stdout = """
+    Recorded: 120,000 ms
+    Replayed unchanged on 2 workers: 60,001 ms
+    Replayed as asked on 2 workers: 60,001 ms
+    Saving: 0 ms
+    As asked, with no queueing: 60,001 ms
+
+    """
+  with_tool(() => {
+    expect run_command("replay - --workers 2", input) == CommandResult { stdout }
+  })
+}
+
 test "replay says what starting the most work ahead first would save" with scenarios {
   stdout = """
     Recorded: 13,000 ms
