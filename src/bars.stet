@@ -117,7 +117,6 @@ pub fn arrange(
 
   bars = merge(traced.build, order, row_of, can_merge, scale.ms_to_fill(1))
   spec keys = sort_keys(build, row_of)
-  prove are_sorted(order, keys)
   proof bars_keep_order(bars, keys)
   proof merging_row_is_apart(build, bars, row_of, can_merge, merging_row, scale.ms_to_fill(1))
   bars

@@ -114,9 +114,5 @@ pub fn Level.total(self, from: Int, to: Int) -> i128 {
 pub fn Level.spans(self) -> List<Span> {
   claim every now: Time { result.count(span => span.covers(now)) == Int(@at(now) > 0) }
 
-  prove every now: Time {
-    @stretches.count(stretch => stretch.span.covers(now)) == Int(@at(now) > 0)
-  }
-
   @stretches.map(stretch => stretch.span)
 }

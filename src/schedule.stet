@@ -119,6 +119,8 @@ pub fn make(build: Build, durations: [Size], ranks: [Size], worker_count: Size) 
     spec before = runs
     runs[id] = run
     proof workers_stay_busy(before, runs, id, run)
+
+    // The new run leaves no step queueing while a worker was free.
     proof start_wastes_no_worker(build, before, runs, id, run, worker_count)
     prove every each, step in build.steps {
       unstarted_needs[each] == count_unstarted(runs, step.needs) + dependents[id].count_of(each)
@@ -126,10 +128,12 @@ pub fn make(build: Build, durations: [Size], ranks: [Size], worker_count: Size) 
       start_is_counted(before, runs, id, run, step.needs)
     }
 
-    prove are_valid(build, durations, runs, start)
-    prove are_apart(runs)
+    prove are_valid(build, durations, runs, start)  // Its prerequisites had ended.
+    prove are_apart(runs)                           // Its worker was free.
     chosen.push(id)
     workers.add(worker, rank: worker, from: end)
+
+    // Each worker is listed again, from when it's next free.
     prove lists_workers(workers.times, runs, worker_count, start)
 
     // Once all of a step's prerequisites have started, it's known when the step will be ready.
