@@ -64,6 +64,11 @@ pub fn arrange(
 
   claim every bar in result { is_in_place(build, row_of, bar) }
 
+  // The bars are in order, so neighbors in a row are neighbors in the list.
+  claim every at in 1..result.size {
+    (result[at - 1].row, result[at - 1].start) <= (result[at].row, result[at].start)
+  }
+
   // Outside the merging row, only tiny steps are merged. Neighbors that may merge are only left a
   // pixel or more apart.
   claim every bar in result {
