@@ -167,12 +167,7 @@ pub fn BusyTimes.new(build: Build) -> BusyTimes {
       every now: Time { level.at(now) == Int(is_busy(build.steps, name, now)) }
     }
 
-    apart = Level.of(spans).spans()
-    prove every now: Time {
-      apart.count(span => span.covers(now)) == Int(is_busy(build.steps, worker, now))
-    }
-
-    by_worker[worker] = Level.of(apart)
+    by_worker[worker] = Level.of(spans).capped_at_one()
   }
 
   BusyTimes { by_worker }

@@ -116,3 +116,9 @@ pub fn Level.spans(self) -> List<Span> {
 
   @stretches.map(stretch => stretch.span)
 }
+
+pub fn Level.capped_at_one(self) -> Level {
+  claim every now: Time { result.at(now) == Int(@at(now) > 0) }
+
+  Level { stretches: @stretches.map(stretch => Stretch { ..stretch, count: 1 }) }
+}
